@@ -1,0 +1,36 @@
+// A play is a run of events that can really be performed, one after another.
+import ./event { Event }
+import ./stage { Stage }
+import ./troupe { Puppet }
+
+// One step of a play. If it isn't lit, it happens in a blackout, and the audience sees nothing.
+pub type Beat {
+  pub readonly event: Event,
+  pub readonly is_lit: Bool,
+  pub readonly before: Stage,
+  pub readonly after: Stage,
+}
+  claim @before.allows(@event) and identical(@after, @before.after(@event))
+
+// The cast is in the order in which they stand, from left to right.
+pub type Play { pub readonly cast: List<Puppet>, pub readonly beats: List<Beat> }
+  // Nothing moves between one beat and the next.
+  claim every i in 1..@beats.size { identical(@beats[i].before, @beats[i - 1].after) }
+
+pub fn Play.new(take cast: List<Puppet>) -> Play { Play { cast, beats: [] } }
+
+// The stage as the last beat leaves it.
+pub fn Play.stage(self) -> Stage {
+  if @beats.last() is some(beat) { beat.after } else { Stage() }
+}
+
+// Returns false if the event can't happen next.
+pub fn Play.add(edit self, event: Event, is_lit: Bool = true) -> Bool {
+  claim result == (old self).stage().allows(event)
+  claim if not result { identical(self, old self) }
+
+  before = @stage()
+  if not before.allows(event) { return false }
+  @beats.push(Beat { event, is_lit, before, after: before.after(event) })
+  true
+}
