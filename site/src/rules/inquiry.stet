@@ -1,0 +1,75 @@
+// One whole case: the play, the bystander's retelling of it, and the constable's questions.
+import random { Rng }
+import ./bill { Bill }
+import ./play { Play }
+import ./playwright
+import ./question { Question, is_fair, pose }
+import ./retelling { Remark, is_sound, mislead }
+
+// What the bystander did with a detail that the constable asks about.
+pub type Treatment = changed | repeated | left_out
+
+pub type Inquiry {
+  pub readonly play: Play,
+  pub readonly retelling: List<Remark>,
+  pub readonly questions: List<Question>,
+}
+  claim every question in @questions { is_fair(@play, question) }
+  claim every remark in @retelling { is_sound(@play, remark) }
+
+// The same bill and case number always give the same inquiry.
+pub fn Inquiry.new(bill: Bill, case_number: Int) -> Inquiry {
+  var rng = random.stream(case_number, Int(bill))
+  play = playwright.write(bill, edit rng)
+  questions = choose_questions(play, bill.question_count(), edit rng)
+  var treatments = Treatment.all.flat_map(treatment => List.filled(bill.group_size, treatment))
+  rng.shuffle(edit treatments)
+  retelling = retell(play, questions, treatments, edit rng)
+  Inquiry { play, retelling, questions }
+}
+
+pub fn Inquiry.remark_on(self, beat: Int) -> Remark? {
+  @retelling.first_where(remark => remark.beat == beat)
+}
+
+pub fn Inquiry.treatment_of(self, question: Question) -> Treatment {
+  remark = @remark_on(question.beat) else return :left_out
+  if remark.twist is none { :repeated } else { :changed }
+}
+
+// They're in the order of the play, and no two are about the same beat.
+fn choose_questions(play: Play, count: Int, edit rng: Rng) -> List<Question> {
+  claim every question in result { is_fair(play, question) }
+
+  var questions = List<Question>()
+  for beat in 0..play.beats.size {
+    if pose(play, beat, edit rng) is some(question) { questions.push(question) }
+  }
+
+  while questions.size > count { _ = questions.remove(rng.below(questions.size)) }
+  questions
+}
+
+// There's a treatment for each question. She also repeats the beats that nobody will ask about.
+fn retell(
+  play: Play,
+  questions: [Question],
+  treatments: [Treatment],
+  edit rng: Rng,
+) -> List<Remark> {
+  proved require every question in questions { is_fair(play, question) }
+  claim every remark in result { is_sound(play, remark) }
+
+  var remarks = List<Remark>()
+  for beat in 0..play.beats.size {
+    if not play.beats[beat].is_lit { continue }
+    match questions.find_where(question => question.beat == beat) {
+      some(asked) if treatments[asked] == :left_out => continue
+      some(asked) if treatments[asked] == :changed =>
+        remarks.push(mislead(play, questions[asked], edit rng))
+      else => remarks.push(Remark { beat })
+    }
+  }
+
+  remarks
+}

@@ -1,0 +1,34 @@
+test "a third of the questions are changed, a third repeated and a third left out" (
+  bill: Bill,
+  case_number: Int,
+) {
+  inquiry = Inquiry(bill, case_number)
+  expect inquiry.questions.size == bill.question_count()
+  for treatment in Treatment.all {
+    expect inquiry.questions.count(asked => inquiry.treatment_of(asked) == treatment)
+      == bill.group_size
+  }
+
+  // So every false detail gets its question.
+  expect inquiry.retelling.count(remark => remark.twist is not none) == bill.group_size
+}
+
+test "the questions follow the play, and offer no choice twice" (bill: Bill, case_number: Int) {
+  questions = Inquiry(bill, case_number).questions
+  for i in 1..questions.size { expect questions[i - 1].beat < questions[i].beat }
+  for asked in questions {
+    expect asked.choices.size == (if asked.role == :crate { 3 } else { 4 })
+    expect Set.of(asked.choices).size == asked.choices.size
+  }
+}
+
+test "the true answer is as likely to be in one position as another" {
+  var counts = [0; 4]
+  for case_number in 0..100 {
+    for asked in Inquiry(:matinee, case_number).questions {
+      if asked.choices.size == 4 and asked.choices.find(asked.truth) is some(at) { counts[at] += 1 }
+    }
+  }
+
+  expect counts.all(count => 110 <= count <= 175)
+}

@@ -1,0 +1,52 @@
+// The bystander's version of the play.
+import random { Rng }
+import ./event { Role }
+import ./play { Play }
+import ./question { Question, is_fair }
+import ./troupe { Detail }
+
+// A detail that the bystander puts in place of the real one.
+pub data Twist { role: Role, detail: Detail }
+
+// One sentence of the retelling. It describes a beat faithfully, apart from its twist.
+pub data Remark { beat: Int, twist: Twist? = none }
+
+// She only speaks of what she could see, and what she changes really is false.
+pub spec fn is_sound(play: Play, remark: Remark) -> Bool {
+  0 <= remark.beat < play.beats.size
+    and play.beats[remark.beat].is_lit
+    and if remark.twist is some(twist) {
+      play.beats[remark.beat].event.detail(twist.role) != twist.detail
+    } else {
+      true
+    }
+}
+
+// A remark that leads toward one of the question's wrong answers.
+pub fn mislead(play: Play, question: Question, edit rng: Rng) -> Remark {
+  proved require is_fair(play, question)
+  claim is_sound(play, result) and result.beat == question.beat
+  claim result.twist is some(twist)
+    and twist.role == question.role
+    and question.choices.has(twist.detail)
+
+  lies = question.choices.filter(
+    choice => choice != question.truth and is_believable(play, question.beat, choice)
+  )
+  if lies.is_empty() { panic("every question has a believable wrong answer") }
+  Remark {
+    beat: question.beat,
+    twist: Twist { role: question.role, detail: lies[rng.below(lies.size)] },
+  }
+}
+
+// She'd give herself away by saying that Judy kissed Judy, or that two puppets brought the
+// sausages.
+fn is_believable(play: Play, beat: Int, lie: Detail) -> Bool {
+  event = play.beats[beat].event
+  match lie {
+    :puppet(puppet) => event.actor() != puppet and event.target() != puppet
+    :prop(prop) => play.stage().place_of(prop) == :wings
+    :crate(_) | :hat(_) => true
+  }
+}
