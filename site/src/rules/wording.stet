@@ -3,7 +3,7 @@ import ./event { Event, Role }
 import ./play { Play }
 import ./question { Question, prompt }
 import ./retelling { Remark, Twist }
-import ./troupe
+import ./troupe { Detail }
 
 // A stretch of a sentence. It has a role if it names a detail, so that the replay can mark it.
 pub data Words { text: Text, role: Role? = none }
@@ -85,7 +85,7 @@ fn fill(template: Str, event: Event, twist: Twist?) -> Sentence {
   Sentence { parts }
 }
 
-fn detail_to_tell(event: Event, role: Role, twist: Twist?) -> troupe.Detail {
+fn detail_to_tell(event: Event, role: Role, twist: Twist?) -> Detail {
   if twist is some(lie) and lie.role == role { return lie.detail }
   event.detail(role) else panic("a template names a role that its event lacks")
 }

@@ -1,0 +1,2 @@
+// The faces that a puppet can pull.
+pub type Mood = cheery | sly | shocked | dazed | smitten
