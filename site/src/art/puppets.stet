@@ -1,6 +1,6 @@
 // The puppets, who all face right. A head is centered on the origin, and a body stands on it.
 // Whatever draws them gives them their outlines, with the class "inked".
-import ../motion/mood { Mood }
+import ../motion/pose { Mood }
 import ../rules/troupe { Puppet }
 
 pub const ink: Literal = "#2b1420"
