@@ -5,3 +5,6 @@
 
 .inked { stroke: #2b1420; stroke-width: 3; stroke-linejoin: round; stroke-linecap: round }
 .likeness { width: 10rem }
+.theater { display: block; width: 100% }
+.shout { font: italic 900 29px Georgia, serif; fill: #2b1420; stroke: none; text-anchor: middle }
+.shout.whisper { fill: #fff3da; font-weight: 400 }

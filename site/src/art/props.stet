@@ -99,13 +99,17 @@ pub view CrateShape(crate: Crate, lid: F64 = 0.0) {
       }
     }
   </g>
-  <rect
-    x="-57"
-    y="-90"
-    width="114"
-    height="14"
-    rx="4"
-    fill={paint(crate)}
-    transform="rotate({-115.0 * lid} -54 -78)"
-  />
+
+  // The lid is in two flaps, which are too short to cover anyone's face.
+  for side in [-1, 1] {
+    <rect
+      x="-56"
+      y="-88"
+      width="56"
+      height="12"
+      rx="3"
+      fill={paint(crate)}
+      transform="scale({side} 1) rotate({-150.0 * lid} -53 -79)"
+    />
+  }
 }

@@ -201,8 +201,9 @@ fn Acting.hide(edit self, box_x: F64) {
   @actor.reach(28.0, -20.0, 0.0, leap)
   @actor.lean = 180.0 * leap
   @actor.size = mix(1.0, 0.62, ease(@t, 0.55, 0.76))
-  @actor.x = mix(mix(@actor.x, box_x - heading * 112.0, ease(@t, 0.0, 0.26)), box_x, leap.pow(3.0))
-  @actor.y += 270.0 * ease(@t, 0.7, 0.88) - 240.0 * leap
+  @actor.x = mix(mix(@actor.x, box_x - heading * 112.0, ease(@t, 0.0, 0.26)), box_x, leap)
+  @actor.x -= heading * 110.0 * arc(leap)
+  @actor.y += 270.0 * ease(@t, 0.7, 0.88) - 240.0 * leap - 40.0 * arc(leap)
 }
 
 fn Acting.spring(edit self, box_x: F64) {

@@ -1,0 +1,46 @@
+import ../rules/bill { Bill }
+import ../rules/inquiry { Inquiry }
+import ./acting { climax }
+import ./pose { shelf_y }
+
+// Whether a point is below the pelmet, between the curtains, and above the shelf and the boxes.
+fn is_in_view(at: Placement) -> Bool { 60.0 < at.x < 940.0 and 80.0 < at.y < shelf_y - 55.0 }
+
+test "whatever the constable asks about is drawn in plain view" (bill: Bill, case_number: Int) {
+  inquiry = Inquiry(bill, case_number)
+  for question in inquiry.questions {
+    frame = as_seen(inquiry.play, question.beat, climax)
+    expect frame.darkness == 0.0
+    expect match question.truth {
+      :puppet(puppet) => frame.puppets.any(
+        it => it.puppet == puppet and it.is_busy and is_in_view(it.pose.locate(0.0, -165.0))
+      )
+      :prop(prop) => frame.props.any(it => it.prop == prop and it.is_busy and is_in_view(it.at))
+      :crate(crate) => frame.crates.all(it => (it.lid == 1.0) == (it.crate == crate))
+      :hat(hat) => frame.crocodile?.hat == hat
+    }
+  }
+}
+
+test "no prop is drawn twice, and one that's in a visible hand is always drawn" (
+  bill: Bill,
+  case_number: Int,
+) {
+  play = Inquiry(bill, case_number).play
+  for index, beat in play.beats {
+    frame = with_lights_on(play, index, 0.5)
+    for prop in Prop.all {
+      is_held = beat.before.place_of(prop) is :hand(holder)
+        and (beat.before.shows(holder) or beat.after.shows(holder))
+      expect frame.props.count(it => it.prop == prop)
+        == (if is_held or beat.event.prop() == prop { 1 } else { 0 })
+    }
+  }
+}
+
+test "a blackout shows nothing of what happens in it" {
+  play = Inquiry(:matinee, 1).play
+  dark = play.beats.find_where(beat => not beat.is_lit) else panic("every play has a blackout")
+  for t in [0.1, 0.3, climax, 0.9] { expect as_seen(play, dark, t) == Frame { darkness: 1.0 } }
+  expect as_seen(play, dark, 0.09).puppets == with_lights_on(play, dark, 0.0).puppets
+}
