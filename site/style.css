@@ -1,10 +1,44 @@
 @import "stet/look";
 
-/* The build works out the page's colors from this one. `stet doc PAGE-PARTS.look` has the other settings, and the classes. */
-@palette { color: #2a5bd7 }
+@palette { color: #f0bb45; gray: warm }
 
-.inked { stroke: #2b1420; stroke-width: 3; stroke-linejoin: round; stroke-linecap: round }
-.likeness { width: 10rem }
+/* This sheet has what the screens share. Each has a sheet of its own, beside its code. */
+:root {
+  --font-sans: "Iowan Old Style", "Palatino Linotype", Palatino, Georgia, "Liberation Serif", serif;
+  --font-heading: var(--font-sans);
+  --font-size: 1.0625rem;
+  --ink: #2b1420;
+  --paper: #fff3da;
+  --gold: #f0bb45;
+  --red: #b52335;
+  --dusk: #cdb9d2;
+  color-scheme: dark;
+}
+
+html, body { background: #1a1024 }
+:is(p, h1, h2, h3, figure, dl, dd) { margin: 0; letter-spacing: normal }
+
+.house { min-height: 100dvh; padding: 0 1rem 2rem; color: var(--paper); background: radial-gradient(70rem 38rem at 50% 20rem, #47204a, transparent) }
+.house > * { max-width: 70rem; margin-inline: auto }
+
+.marquee { display: grid; grid-template-columns: 1fr auto 1fr; align-items: center; min-height: 3.6rem; color: var(--dusk) }
+.case-number { font-variant: small-caps; letter-spacing: 0.06em; white-space: nowrap }
+.tools { grid-column: 3; grid-row: 1; display: flex; justify-content: end }
+
+.booth { position: relative; width: 100%; overflow: hidden; border: 5px solid var(--gold); border-radius: 14px; box-shadow: 0 0 0 3px var(--ink) }
 .theater { display: block; width: 100% }
-.shout { font: italic 900 29px Georgia, serif; fill: #2b1420; stroke: none; text-anchor: middle }
-.shout.whisper { fill: #fff3da; font-weight: 400 }
+.inked { stroke: var(--ink); stroke-width: 3; stroke-linejoin: round; stroke-linecap: round }
+.shout { font: italic 900 29px var(--font-sans); fill: var(--ink); stroke: none; text-anchor: middle }
+.shout.whisper { fill: var(--paper); font-size: 36px; font-weight: 400 }
+
+button.primary { border-color: transparent; background: var(--gold); color: var(--ink); font-weight: 700 }
+button.primary:hover:enabled { background: #ffd166 }
+button.big { height: auto; min-height: 3.2rem; padding-inline: 1.6rem; font-size: 1.2rem }
+
+.hint { max-width: none; color: var(--dusk); font-style: italic; text-align: center }
+
+.transport { display: flex; align-items: center; gap: 1rem }
+.transport button { min-width: 7rem }
+.transport :is(progress, input) { flex: 1; min-width: 0 }
+
+@keyframes bob { to { translate: 0 9px } }

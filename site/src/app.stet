@@ -1,11 +1,23 @@
-import ./art/likeness { Likeness }
-import ./rules/troupe { Crate, Hat, Prop, Puppet }
+// A game about false memories. The player watches a farce, hears it retold, and testifies.
+import ./screens/playbill { Playbill }
+import ./screens/show { Show }
+import ./session
 
 view Page() {
-  <main class="row">
-    for puppet in Puppet.all { <Likeness detail={:puppet(puppet)}/> }
-    for prop in Prop.all { <Likeness detail={:prop(prop)}/> }
-    for crate in Crate.all { <Likeness detail={:crate(crate)}/> }
-    for hat in Hat.all { <Likeness detail={:hat(hat)}/> }
-  </main>
+  <div class="house dark">
+    <header class="marquee">
+      <p class="case-number">"Case no. {session.case_number}"</p>
+      <div class="tools">
+        if session.phase != :playbill {
+          <button class="ghost small" on.click={session.open_new_case()}>"Start over"</button>
+        }
+      </div>
+    </header>
+    <main>
+      match session.phase {
+        :playbill => <Playbill/>
+        :show => <Show/>
+      }
+    </main>
+  </div>
 }

@@ -8,8 +8,8 @@ pub view Crocodile(hat: Hat?, jaws: F64) {
     d="M-48 10l-26 22l22 12l-26 24l22 12l-26 24l24 12l-26 24l26 14l-24 24l40 20Z"
     fill="#246b3a"
   />
-  <path d="M-46-6Q-66 120-60 260H44Q26 120 26 10Z" fill="#4aa54e"/>
-  <path d="M-6 30Q-16 140-4 260H44Q26 120 26 30Z" fill="#d6e88f"/>
+  <path d="M-46-6Q-66 120-60 290H44Q26 120 26 10Z" fill="#4aa54e"/>
+  <path d="M-6 30Q-16 140-4 290H44Q26 120 26 30Z" fill="#d6e88f"/>
   <path d="M-9 70H27M-10 102H28M-10 134H31M-10 166H33" stroke-width="2"/>
   <g transform="rotate({20.0 * jaws})">
     <path

@@ -1,0 +1,54 @@
+// The first screen, which introduces the cast and offers the three shows.
+import ../art/theater { Theater }
+import ../motion/poster { poster }
+import ../rules/bill { Bill }
+import ../session
+
+pub view Playbill() {
+  live cast = session.inquiry.play.cast
+
+  <section class="playbill">
+    <hgroup>
+      <h1>"Witness " <small>"at the"</small> " Puppet Show"</h1>
+      <p>
+        "Some sausages are about to be stolen, and you will see the whole thing. Or so you’ll think."
+      </p>
+    </hgroup>
+    <div class="booth">
+      <Theater
+        frame={poster(@cast)}
+        label="Four puppets and a crocodile, in a seaside puppet booth"
+      />
+      <ul class="cast" aria-label="The cast">
+        for puppet in @cast { <li>{puppet.title}</li> }
+      </ul>
+    </div>
+    <div class="box-office">
+      <fieldset aria-label="Choose a show">
+        for bill in Bill.all { <Ticket bill={bill}/> }
+      </fieldset>
+      <button class="primary big" autofocus on.click={session.go_to(:show)}>
+        "Raise the curtain"
+      </button>
+    </div>
+    <p class="hint">
+      "Watch a farce of about 40 seconds. Hear a bystander retell it. Then tell the constable what you saw."
+    </p>
+  </section>
+}
+
+view Ticket(bill: Bill) {
+  <label class="ticket">
+    <input
+      type="radio"
+      name="bill"
+      aria-label={bill.title}
+      checked={session.bill == bill}
+      on.change={session.choose_bill(bill)}
+    />
+    <span>
+      <strong>{bill.title}</strong>
+      <small>"{bill.pace} · {bill.question_count()} questions"</small>
+    </span>
+  </label>
+}

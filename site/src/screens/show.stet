@@ -1,0 +1,69 @@
+// The performance, which the player sees just once.
+import icons { Icon }
+import ../art/theater { Theater }
+import ../frames { each_frame }
+import ../motion/frame { as_seen }
+import ../rules/wording { narrate }
+import ../session
+
+// How long the curtains take to open or close, in beats.
+const curtain_time = 0.5
+
+pub view Show() {
+  // This counts beats, and is negative while the curtains open.
+  var clock = -curtain_time
+  var is_paused = false
+
+  live play = session.inquiry.play
+  live length = F64(@play.beats.size)
+  live index = @clock.floor().to_int_clamped(0, @play.beats.size - 1)
+  live frame = as_seen(@play, @index, (@clock - F64(@index)).clamp(0.0, 1.0))
+  live curtains = (1.0 + min(@clock, @length - @clock) / curtain_time).clamp(0.0, 1.0)
+
+  // Someone who uses a screen reader hears just what the others see.
+  live description = if @play.beats[@index].is_lit {
+    narrate(@play.beats[@index].event).text()
+  } else {
+    "The lights went out."
+  }
+
+  task perform {
+    run while not @is_paused
+
+    await each_frame(seconds => {
+      @clock += seconds / session.bill.beat_seconds
+      @clock < @length + curtain_time
+    })
+
+    session.open_new_case()
+  }
+
+  <section class="show" aria-label="The show">
+    <div class="booth">
+      <Theater
+        frame={@frame}
+        curtains={if @is_paused { 0.0 } else { @curtains }}
+        label="The stage"
+      />
+      if @is_paused {
+        <p class="interval">"Interval" <small>"No peeking."</small></p>
+      }
+    </div>
+    <p class="sr-only" role="status">{@description}</p>
+    <div class="transport">
+      <button autofocus on.click={@is_paused = not @is_paused}>
+        if @is_paused {
+          <Icon name={icons.play}/> "Resume"
+        } else {
+          <Icon name={icons.pause}/> "Pause"
+        }
+      </button>
+      <progress
+        aria-label="How far the show has got"
+        max={@length}
+        value={max(@clock, 0.0)}
+      ></progress>
+    </div>
+    <p class="hint">"Watch who does what, to whom, and with what. You’ll only see it once."</p>
+  </section>
+}

@@ -1,0 +1,35 @@
+// The case in hand, and how far the player has got with it.
+import router
+import ./rules/bill { Bill }
+import ./rules/inquiry { Inquiry }
+
+const last_case_number = 99_999
+
+pub type Phase = playbill | show
+
+pub var phase = Phase.playbill
+pub var bill = Bill.from_name(router.query("show") else "") else Bill.matinee
+pub var case_number = linked_case() else random_case()
+
+pub live inquiry = Inquiry(@bill, @case_number)
+
+fn linked_case() -> Int? {
+  number = try (try router.query("case")).to_int()
+  if 1 <= number <= last_case_number { number } else { none }
+}
+
+fn random_case() -> Int { 1 + Random.below(last_case_number) }
+
+pub fn choose_bill(chosen: Bill) { @bill = chosen }
+
+pub fn go_to(next: Phase) {
+  @phase = next
+  Window.scroll("html", 0, 0)
+}
+
+// Nobody can unsee a show, so leaving a case always leads to a fresh one.
+pub fn open_new_case() {
+  @case_number = random_case()
+  router.replace("?")
+  go_to(:playbill)
+}
