@@ -42,3 +42,29 @@ button.big { height: auto; min-height: 3.2rem; padding-inline: 1.6rem; font-size
 .transport :is(progress, input) { flex: 1; min-width: 0 }
 
 @keyframes bob { to { translate: 0 9px } }
+
+/* Talking to the bystander or the constable. */
+.encounter { display: grid; grid-template-columns: minmax(10rem, 19rem) minmax(28rem, 1fr); gap: 2rem; align-items: start; padding-top: clamp(0.5rem, 7dvh, 4rem) }
+.portrait { overflow: hidden; border: 5px solid var(--gold); border-radius: 10rem 10rem 14px 14px; background: linear-gradient(#a5d6de, #f1f0d8) }
+.portrait svg { display: block; width: 100%; margin-top: 8% }
+.portrait figcaption { margin: 0; padding: 0.6rem; border-top: 3px solid var(--ink); background: var(--paper); color: var(--ink); font-style: italic; text-align: center }
+.portrait strong { display: block; font-size: 1.3rem; font-style: normal }
+.speech { max-width: none; padding: 1rem 1.4rem; border-radius: 1.4rem 1.4rem 1.4rem 0.2rem; background: var(--paper); color: var(--ink); font-size: clamp(1.1rem, 2.2vw, 1.45rem); font-weight: 400; line-height: 1.4 }
+
+.talking, .blinking { transform-box: fill-box; transform-origin: 50% 20% }
+
+@media (prefers-reduced-motion: no-preference) {
+  .talking { animation: talk 0.16s 18 alternate }
+  .blinking { animation: blink 4s infinite }
+  .speech { transform-origin: 0 100%; animation: pop 0.25s ease-out }
+}
+
+@keyframes talk { to { scale: 0.9 0.35 } }
+@keyframes blink { 0%, 94%, 100% { scale: 1 } 97% { scale: 1.3 0.1 } }
+@keyframes pop { from { scale: 0.92; opacity: 0 } }
+
+@media (max-width: 44rem) {
+  .encounter { grid-template-columns: minmax(0, 1fr); gap: 0.8rem; padding-top: 0 }
+  .portrait { display: grid; grid-template-columns: 4.6rem 1fr; border-width: 3px; border-radius: 14px }
+  .portrait figcaption { align-content: center; padding-inline: 1rem; border-top: 0; text-align: start }
+}

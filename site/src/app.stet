@@ -1,4 +1,5 @@
 // A game about false memories. The player watches a farce, hears it retold, and testifies.
+import ./screens/gossip { Gossip }
 import ./screens/playbill { Playbill }
 import ./screens/show { Show }
 import ./session
@@ -17,6 +18,7 @@ view Page() {
       match session.phase {
         :playbill => <Playbill/>
         :show => <Show/>
+        :gossip => <Gossip/>
       }
     </main>
   </div>

@@ -5,7 +5,7 @@ import ./rules/inquiry { Inquiry }
 
 const last_case_number = 99_999
 
-pub type Phase = playbill | show
+pub type Phase = playbill | show | gossip
 
 pub var phase = Phase.playbill
 pub var bill = Bill.from_name(router.query("show") else "") else Bill.matinee

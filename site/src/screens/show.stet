@@ -35,7 +35,7 @@ pub view Show() {
       @clock < @length + curtain_time
     })
 
-    session.open_new_case()
+    session.go_to(:gossip)
   }
 
   <section class="show" aria-label="The show">

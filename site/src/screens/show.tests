@@ -1,14 +1,7 @@
-import test_tabs { BrowserTab, css, open_tab, wait }
+import test_tabs { css, wait }
+import ./visits { start_show }
 
 with test_tabs
-
-// At a matinée the curtains take 1.5 seconds to open, and each beat takes 3.
-fn start_show() -> BrowserTab {
-  tab = open_tab("/?case=7")
-  tab.set_frame_rate(5)
-  tab.click("Raise the curtain")
-  tab
-}
 
 test "the stage acts out the play, and tells a screen reader the same" {
   tab = start_show()

@@ -1,0 +1,62 @@
+// The bystander's retelling. It stays on the screen as a conversation, so that a double click can't
+// skip something that the player will be held to have heard.
+import ../art/townsfolk { Bystander }
+import ../rules/inquiry { Inquiry }
+import ../rules/wording { gossip }
+import ../session
+
+const greeting =
+  "Ooh, wasn’t that a carry-on? I was in the front row, dear, and I never miss a thing."
+
+const farewell =
+  "Oh look, here’s the constable, about those sausages. You just tell him what you saw."
+
+const replies = ["Go on…", "You don’t say!", "And then?", "Well, I never.", "Mm-hm.", "Goodness."]
+
+fn speeches_for(inquiry: Inquiry) -> List<Text> {
+  sentences = inquiry.retelling.map(remark => gossip(inquiry.play, remark).text())
+  var speeches: List<Text> = [greeting]
+  for pair in sentences.chunks(2) { speeches.push(pair.join(" ")) }
+  speeches.push(farewell)
+  speeches
+}
+
+fn reply_to(speech: Int) -> Str { replies[speech % replies.size] }
+
+pub view Gossip() {
+  var latest = 0
+
+  live speeches = speeches_for(session.inquiry)
+  live has_finished = @latest == @speeches.size - 1
+
+  fn reply() {
+    if @has_finished { return session.open_new_case() }
+    @latest += 1
+    Window.scroll_into_view("speech-{@latest}")
+  }
+
+  <section class="encounter" aria-label="A bystander’s account">
+    <figure class="portrait">
+      <Bystander speech={@latest}/>
+      <figcaption><strong>"Mrs. Prattle"</strong> "Saw everything"</figcaption>
+    </figure>
+    <div class="conversation">
+      <div class="log" role="log" aria-label="The conversation" tabindex="0">
+        for i in 0..=@latest {
+          <p id="speech-{i}" class="speech" class.earlier={i < @latest}>{@speeches[i]}</p>
+          if i < @latest { <p class="reply">{reply_to(i)}</p> }
+        }
+      </div>
+      <div class="transport">
+        <progress
+          aria-label="How far her story has got"
+          max={@speeches.size - 1}
+          value={@latest}
+        ></progress>
+        <button class="primary big" autofocus on.click={reply()}>
+          if @has_finished { "Face the constable" } else { {reply_to(@latest)} }
+        </button>
+      </div>
+    </div>
+  </section>
+}

@@ -1,0 +1,33 @@
+// Steps that the screens' tests share. They play the matinée of case 7, which goes like this:
+//
+//    0  Judy bows.
+//    1  The Doctor arrives with a fish.              Asked about. The bystander leaves it out.
+//    2  Punch arrives with a broom.                  Asked about. She repeats it.
+//    3  The Ghost arrives with the sausages.
+//    4  The Doctor wallops Punch with the fish.      Asked about. She repeats it.
+//    5  Judy steals the sausages.                    Asked about. She says that the Doctor did.
+//    6  In the dark, the Ghost tugs the fish away.
+//    7  The Ghost balances the fish.
+//    8  Punch throws the broom to the Doctor.
+//    9  The Ghost hides in the blue box.             Asked about. She leaves it out.
+//   10  The Ghost springs out at Punch.
+//   11  The crocodile, in a crown, robs Judy.        Asked about. She says that it robbed the Ghost.
+import test_tabs { BrowserTab, css, open_tab, wait }
+
+// At a matinée the curtains take 1.5 seconds to open, and each beat takes 3.
+pub fn start_show() -> BrowserTab {
+  tab = open_tab("/?case=7")
+  tab.set_frame_rate(5)
+  tab.click("Raise the curtain")
+  tab
+}
+
+pub fn meet_bystander() -> BrowserTab {
+  tab = start_show()
+  wait(40s)
+  tab
+}
+
+pub fn hear_her_out(tab: BrowserTab) {
+  while not tab.is_visible("Face the constable") { tab.click(css(".conversation button")) }
+}
