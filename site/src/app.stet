@@ -1,5 +1,6 @@
 // A game about false memories. The player watches a farce, hears it retold, and testifies.
 import ./screens/gossip { Gossip }
+import ./screens/interview { Interview }
 import ./screens/playbill { Playbill }
 import ./screens/show { Show }
 import ./session
@@ -19,6 +20,7 @@ view Page() {
         :playbill => <Playbill/>
         :show => <Show/>
         :gossip => <Gossip/>
+        :interview => <Interview/>
       }
     </main>
   </div>

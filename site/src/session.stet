@@ -2,14 +2,16 @@
 import router
 import ./rules/bill { Bill }
 import ./rules/inquiry { Inquiry }
+import ./rules/verdict { Answer }
 
 const last_case_number = 99_999
 
-pub type Phase = playbill | show | gossip
+pub type Phase = playbill | show | gossip | interview
 
 pub var phase = Phase.playbill
 pub var bill = Bill.from_name(router.query("show") else "") else Bill.matinee
 pub var case_number = linked_case() else random_case()
+pub var answers: List<Answer> = []
 
 pub live inquiry = Inquiry(@bill, @case_number)
 
@@ -27,9 +29,15 @@ pub fn go_to(next: Phase) {
   Window.scroll("html", 0, 0)
 }
 
+pub fn testify(answer: Answer) {
+  @answers.push(answer)
+  if @answers.size == @inquiry.questions.size { open_new_case() }
+}
+
 // Nobody can unsee a show, so leaving a case always leads to a fresh one.
 pub fn open_new_case() {
   @case_number = random_case()
+  @answers = []
   router.replace("?")
   go_to(:playbill)
 }

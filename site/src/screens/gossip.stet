@@ -30,7 +30,7 @@ pub view Gossip() {
   live has_finished = @latest == @speeches.size - 1
 
   fn reply() {
-    if @has_finished { return session.open_new_case() }
+    if @has_finished { return session.go_to(:interview) }
     @latest += 1
     Window.scroll_into_view("speech-{@latest}")
   }

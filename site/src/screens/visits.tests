@@ -31,3 +31,10 @@ pub fn meet_bystander() -> BrowserTab {
 pub fn hear_her_out(tab: BrowserTab) {
   while not tab.is_visible("Face the constable") { tab.click(css(".conversation button")) }
 }
+
+pub fn meet_constable() -> BrowserTab {
+  tab = meet_bystander()
+  hear_her_out(tab)
+  tab.click("Face the constable")
+  tab
+}

@@ -1,0 +1,50 @@
+import test_tabs { css, wait }
+import ./visits { hear_her_out, meet_constable }
+
+with test_tabs
+
+test "the constable asks six questions, each with its line-up" {
+  tab = meet_constable()
+  expected = [
+    ("What was the Doctor carrying, upon arrival?", "Lollipop, Fish, Boot, Frying pan"),
+    ("What was Mr. Punch carrying, upon arrival?", "Carrot, Boot, Frying pan, Broom"),
+    ("Somebody was walloped on the head. Who did it?", "The Doctor, Mr. Punch, The Ghost, Judy"),
+    ("Who crept up on tiptoe and stole the sausages?", "Mr. Punch, The Ghost, Judy, The Doctor"),
+    (
+      "A suspect dived into a box to hide. Which box?",
+      "Yellow spotted box, Blue starry box, Red striped box",
+    ),
+    ("Who had the sausages when the crocodile struck?", "Mr. Punch, The Doctor, Judy, The Ghost"),
+  ]
+  for i, (words, lineup) in expected {
+    expect tab.is_visible("Question {i + 1} of 6") and tab.is_visible(words)
+    expect tab.is_focused(css("h2"))
+    expect tab.texts(css(".lineup label")).join(", ") == lineup
+    tab.click(css(".lineup label:first-child input"))
+    tab.click("I saw it")
+  }
+}
+
+test "a source can't be given without an answer, and a double click answers only once" {
+  tab = meet_constable()
+  expect tab.is_disabled("I saw it") and tab.is_disabled("I only heard it")
+
+  // The next line-up has a boot too.
+  tab.click("Boot")
+  tab.double_click("I saw it")
+  expect tab.is_visible("Question 2 of 6")
+  expect not tab.is_checked("Boot") and tab.is_disabled("I saw it")
+}
+
+test "a statement that's abandoned isn't carried into the next case" {
+  tab = meet_constable()
+  tab.click("Boot")
+  tab.click("I only heard it")
+  tab.click("Start over")
+  tab.click("Evening")
+  tab.click("Raise the curtain")
+  wait(40s)
+  hear_her_out(tab)
+  tab.click("Face the constable")
+  expect tab.is_visible("Question 1 of 9")
+}
