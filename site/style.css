@@ -12,6 +12,9 @@
   --gold: #f0bb45;
   --red: #b52335;
   --dusk: #cdb9d2;
+  --correct: #93dba6;
+  --lapse: #a9cdf5;
+  --planted: #ff9cc2;
   color-scheme: dark;
 }
 
@@ -34,6 +37,10 @@ html, body { background: #1a1024 }
 button.primary { border-color: transparent; background: var(--gold); color: var(--ink); font-weight: 700 }
 button.primary:hover:enabled { background: #ffd166 }
 button.big { height: auto; min-height: 3.2rem; padding-inline: 1.6rem; font-size: 1.2rem }
+
+.correct { --verdict: var(--correct) }
+.lapse { --verdict: var(--lapse) }
+.planted { --verdict: var(--planted) }
 
 .hint { max-width: none; color: var(--dusk); font-style: italic; text-align: center }
 

@@ -2,6 +2,7 @@
 import ./screens/gossip { Gossip }
 import ./screens/interview { Interview }
 import ./screens/playbill { Playbill }
+import ./screens/report { Report }
 import ./screens/show { Show }
 import ./session
 
@@ -21,6 +22,7 @@ view Page() {
         :show => <Show/>
         :gossip => <Gossip/>
         :interview => <Interview/>
+        :report => <Report/>
       }
     </main>
   </div>

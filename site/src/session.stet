@@ -2,11 +2,11 @@
 import router
 import ./rules/bill { Bill }
 import ./rules/inquiry { Inquiry }
-import ./rules/verdict { Answer }
+import ./rules/verdict { Answer, examine }
 
 const last_case_number = 99_999
 
-pub type Phase = playbill | show | gossip | interview
+pub type Phase = playbill | show | gossip | interview | report
 
 pub var phase = Phase.playbill
 pub var bill = Bill.from_name(router.query("show") else "") else Bill.matinee
@@ -14,6 +14,7 @@ pub var case_number = linked_case() else random_case()
 pub var answers: List<Answer> = []
 
 pub live inquiry = Inquiry(@bill, @case_number)
+pub live findings = examine(@inquiry, @answers)
 
 fn linked_case() -> Int? {
   number = try (try router.query("case")).to_int()
@@ -31,7 +32,7 @@ pub fn go_to(next: Phase) {
 
 pub fn testify(answer: Answer) {
   @answers.push(answer)
-  if @answers.size == @inquiry.questions.size { open_new_case() }
+  if @answers.size == @inquiry.questions.size { go_to(:report) }
 }
 
 // Nobody can unsee a show, so leaving a case always leads to a fresh one.

@@ -1,7 +1,7 @@
 // Draws one frame of a play.
 import math { tau }
 import ../motion/frame { CrocodileSprite, Frame, PuppetSprite, Shout }
-import ../motion/pose { Pose, crate_y, stage_height, stage_width }
+import ../motion/pose { Placement, Pose, crate_y, stage_height, stage_width }
 import ./booth { Backcloth, Curtains, Shelf }
 import ./crocodile { Crocodile }
 import ./props { CrateShape, PropShape }
@@ -31,6 +31,7 @@ pub view Theater(frame: Frame, label: Str, curtains: F64 = 1.0) {
     }
     if frame.darkness > 0.0 { <Blackout darkness={frame.darkness}/> }
     <Curtains openness={curtains}/>
+    if frame.ring is some(center) { <Ring center={center}/> }
   </svg>
 }
 
@@ -89,6 +90,14 @@ view Balloon(shout: Shout) {
   <g transform="translate({shout.x} 112) scale({shout.size}) rotate(-4)">
     <polygon points={burst} fill="#ffe36e"/>
     <text class="shout" y="10">{shout.text}</text>
+  </g>
+}
+
+// The first circle's stroke is wide enough to dim all the rest of the stage.
+view Ring(center: Placement) {
+  <g class="ring" fill="none" transform="translate({center.x} {center.y})">
+    <circle r="588" stroke-width="1000" opacity="0.22"/>
+    <circle r="88" stroke="white" stroke-width="7"/>
   </g>
 }
 

@@ -22,6 +22,8 @@ pub data Frame {
   crocodile: CrocodileSprite? = none,
   shout: Shout? = none,
   darkness: F64 = 0.0,
+  // The replay draws a ring round the detail that was asked about.
+  ring: Placement? = none,
 }
 
 // What's shouted in each gag, and when. No shout names anything that the constable asks about.

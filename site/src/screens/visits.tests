@@ -38,3 +38,23 @@ pub fn meet_constable() -> BrowserTab {
   tab.click("Face the constable")
   tab
 }
+
+pub const the_truth = ["Fish", "Broom", "The Doctor", "Judy", "Blue starry box", "Judy"]
+
+// Two lapses, a right answer, a planted memory, another lapse and another planted memory. The Ghost
+// would be a lapse as the third answer, but is planted as the sixth.
+pub const a_muddle = ["Boot", "Carrot", "The Doctor", "The Doctor", "Red striped box", "The Ghost"]
+
+// The witness says that they saw everything, apart from the questions that `heard` lists by number.
+pub fn give_answers(tab: BrowserTab, choices: [Str], heard: [Int] = []) {
+  for i, choice in choices {
+    tab.click(choice)
+    tab.click(if heard.has(i + 1) { "I only heard it" } else { "I saw it" })
+  }
+}
+
+pub fn finish_case(choices: [Str], heard: [Int] = []) -> BrowserTab {
+  tab = meet_constable()
+  give_answers(tab, choices, heard: heard)
+  tab
+}

@@ -1,0 +1,20 @@
+import ../rules/bill { Bill }
+import ../rules/inquiry { Inquiry }
+import ./acting { climax }
+import ./frame { as_seen }
+
+test "any answer can be restaged, and lands just where the truth was" (
+  bill: Bill,
+  case_number: Int,
+) {
+  inquiry = Inquiry(bill, case_number)
+  for question in inquiry.questions {
+    real = as_seen(inquiry.play, question.beat, climax)
+    expect locate(real, question.truth) is not none
+    for choice in question.choices {
+      remembered = restage(real, question.truth, choice)
+      expect locate(remembered, choice) == locate(real, question.truth)
+      expect (remembered == real) == (choice == question.truth)
+    }
+  }
+}

@@ -1,0 +1,113 @@
+// Pairs one answer with the moment that it's about, and with what the bystander said of it.
+import icons { Icon }
+import ../art/theater { Theater }
+import ../frames { each_frame }
+import ../motion/acting { climax }
+import ../motion/evidence { restage, with_ring }
+import ../motion/frame { Frame, as_seen }
+import ../rules/event { Role }
+import ../rules/inquiry { Treatment }
+import ../rules/troupe { Detail }
+import ../rules/verdict { Finding, Source, Verdict }
+import ../rules/wording { Sentence, ask, gossip, narrate }
+import ../session
+
+// This is slower than any show.
+const beat_seconds = 3.4
+
+table explanation(verdict: Verdict, source: Source, treatment: Treatment) -> Str {
+  :planted | :seen  | _         => "A planted memory. She made that up, and you say you saw it with your own eyes."
+  :planted | :heard | _         => "A planted memory. You took her word for it, though you knew it was hearsay."
+  :lapse   | :seen  | _         => "An ordinary lapse. That isn’t what happened, and it isn’t her version either."
+  :lapse   | :heard | _         => "An ordinary lapse. You put it down to hearsay, but that isn’t her version."
+  :correct | :seen  | :changed  => "Right. She told you otherwise, and you trusted your own eyes."
+  :correct | :seen  | :repeated => "Right, and this time so was she."
+  :correct | :seen  | :left_out => "Right, and all your own work."
+  :correct | :heard | :changed  => "Right, though you put it down to hearsay. She told it differently."
+  :correct | :heard | :repeated => "Right. You did hear it, and it was there on the stage as well."
+  :correct | :heard | :left_out => "Right, though you put it down to hearsay. She skipped this moment."
+}
+
+pub view Comparison(finding: Finding) {
+  var t = if Window.matches_media("(prefers-reduced-motion: reduce)") { climax } else { 0.0 }
+
+  live play = session.inquiry.play
+  live question = finding.question
+  live answer = finding.answer
+  live real = as_seen(@play, @question.beat, @t)
+
+  task play_to_climax {
+    run while @t < climax
+
+    await each_frame(seconds => {
+      @t = min(@t + seconds / beat_seconds, climax)
+      true
+    })
+  }
+
+  <article class="comparison {finding.verdict.name}">
+    <header>
+      <h3>{ask(@play, @question)}</h3>
+      <button class="small" on.click={@t = 0.0}>
+        <Icon name={icons.rotate_ccw}/>"Play it again"
+      </button>
+    </header>
+    <div class="pair">
+      <figure class="real">
+        <Clip
+          frame={@real}
+          detail={@question.truth}
+          is_frozen={@t == climax}
+          label="What happened"
+        />
+        <figcaption>
+          <b>"What happened"</b>
+          <p>
+            <Marked sentence={narrate(@play.beats[@question.beat].event)} role={@question.role}/>
+          </p>
+        </figcaption>
+      </figure>
+      <figure class="remembered">
+        <Clip
+          frame={restage(@real, @question.truth, @answer.choice)}
+          detail={@answer.choice}
+          is_frozen={@t == climax}
+          label="Your answer, acted out"
+        />
+        <figcaption>
+          <b>"What you told the constable"</b>
+          <p>
+            "“It was " <mark>{@answer.choice.phrase()}</mark>
+            if @answer.source == :seen { ". I saw it.”" } else { ". I only heard it.”" }
+          </p>
+        </figcaption>
+      </figure>
+    </div>
+    <Hearsay finding={finding}/>
+    <p class="ruling">{explanation(finding.verdict, @answer.source, finding.treatment)}</p>
+  </article>
+}
+
+view Clip(frame: Frame, detail: Detail, is_frozen: Bool, label: Str) {
+  <div class="clip">
+    <Theater frame={if is_frozen { with_ring(frame, detail) } else { frame }} label={label}/>
+  </div>
+}
+
+view Hearsay(finding: Finding) {
+  <div class="hearsay" class.invented={finding.treatment == :changed}>
+    <b>"What Mrs. Prattle said"</b>
+    if session.inquiry.remark_on(finding.question.beat) is some(remark) {
+      <p><Marked sentence={gossip(session.inquiry.play, remark)} role={finding.question.role}/></p>
+    } else {
+      <p>"Nothing. She left this moment out."</p>
+    }
+  </div>
+}
+
+// A sentence, with the detail that plays this role highlighted.
+view Marked(sentence: Sentence, role: Role) {
+  for i, words in sentence.parts key i {
+    if words.role == role { <mark>{words.text}</mark> } else { {words.text} }
+  }
+}
