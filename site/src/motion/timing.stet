@@ -22,3 +22,12 @@ pub fn arc(t: F64) -> F64 { 4.0 * t * (1.0 - t) }
 
 // Swings between -1 and 1, and is 0 at both ends of the beat.
 pub fn wobble(t: F64, swings: Int) -> F64 { (2.0 * pi * t * F64(swings)).sin() }
+
+pub data Instant { beat: Int, t: F64 }
+
+// Reads a clock that counts beats. Before the play starts and after it ends, the stage stands
+// still.
+pub fn split_clock(clock: F64, beat_count: Int) -> Instant {
+  beat = clock.floor().to_int_clamped(0, beat_count - 1)
+  Instant { beat, t: (clock - F64(beat)).clamp(0.0, 1.0) }
+}

@@ -1,5 +1,5 @@
 // Puts events into words. In a template, a role such as <actor> stands for whatever plays it.
-import ./event { Event, Role }
+import ./event { Event, Place, Role }
 import ./play { Play }
 import ./question { Question, prompt }
 import ./retelling { Remark, Twist }
@@ -26,6 +26,15 @@ pub fn ask(play: Play, question: Question) -> Text {
   event = play.beats[question.beat].event
   template = prompt(event, question.role) else panic("only a role that has a prompt is asked about")
   fill(template, event, none).text()
+}
+
+pub fn whereabouts(place: Place) -> Text {
+  match place {
+    :wings => "in the wings"
+    :hand(holder) => "held by {holder.phrase}"
+    :inside(crate) => "in {crate.phrase}"
+    :crocodile => "in the crocodile"
+  }
 }
 
 table plain_template(event: Event) -> Str {

@@ -1,5 +1,6 @@
 // The constable's report: the totals, and then a replay of every answer.
 import widgets/tabs
+import ./encore { Encore }
 import ../rules/verdict { Tally, Verdict, tally }
 import ../session
 import ./comparison { Comparison }
@@ -45,6 +46,7 @@ pub view Report() {
     <div class="next">
       <button class="primary big" on.click={session.open_new_case()}>"Take another case"</button>
     </div>
+    <Encore play={session.inquiry.play}/>
   </section>
 }
 

@@ -3,6 +3,7 @@ import icons { Icon }
 import ../art/theater { Theater }
 import ../frames { each_frame }
 import ../motion/frame { as_seen }
+import ../motion/timing { split_clock }
 import ../rules/wording { narrate }
 import ../session
 
@@ -16,16 +17,13 @@ pub view Show() {
 
   live play = session.inquiry.play
   live length = F64(@play.beats.size)
-  live index = @clock.floor().to_int_clamped(0, @play.beats.size - 1)
-  live frame = as_seen(@play, @index, (@clock - F64(@index)).clamp(0.0, 1.0))
+  live instant = split_clock(@clock, @play.beats.size)
+  live beat = @play.beats[@instant.beat]
+  live frame = as_seen(@play, @instant.beat, @instant.t)
   live curtains = (1.0 + min(@clock, @length - @clock) / curtain_time).clamp(0.0, 1.0)
 
   // Someone who uses a screen reader hears just what the others see.
-  live description = if @play.beats[@index].is_lit {
-    narrate(@play.beats[@index].event).text()
-  } else {
-    "The lights went out."
-  }
+  live description = if @beat.is_lit { narrate(@beat.event).text() } else { "The lights went out." }
 
   task perform {
     run while not @is_paused
