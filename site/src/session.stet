@@ -1,6 +1,8 @@
 // The case in hand, and how far the player has got with it.
 import router
+import storage
 import ./rules/bill { Bill }
+import ./rules/casebook { Casebook }
 import ./rules/inquiry { Inquiry }
 import ./rules/verdict { Answer, examine }
 
@@ -15,6 +17,9 @@ pub var answers: List<Answer> = []
 
 pub live inquiry = Inquiry(@bill, @case_number)
 pub live findings = examine(@inquiry, @answers)
+
+live saved_casebook = storage.slot("casebook", Casebook())
+pub live casebook = @saved_casebook.value
 
 fn linked_case() -> Int? {
   number = try (try router.query("case")).to_int()
@@ -32,7 +37,13 @@ pub fn go_to(next: Phase) {
 
 pub fn testify(answer: Answer) {
   @answers.push(answer)
-  if @answers.size == @inquiry.questions.size { go_to(:report) }
+  if @answers.size == @inquiry.questions.size { close_case() }
+}
+
+fn close_case() {
+  (show, number, results) = (@bill, @case_number, @findings)
+  @saved_casebook.change(book => book.add(show, number, results))
+  go_to(:report)
 }
 
 // Nobody can unsee a show, so leaving a case always leads to a fresh one.

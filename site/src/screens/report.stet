@@ -1,5 +1,6 @@
 // The constable's report: the totals, and then a replay of every answer.
 import widgets/tabs
+import ./record { Record }
 import ./encore { Encore }
 import ../rules/verdict { Tally, Verdict, tally }
 import ../session
@@ -47,6 +48,7 @@ pub view Report() {
       <button class="primary big" on.click={session.open_new_case()}>"Take another case"</button>
     </div>
     <Encore play={session.inquiry.play}/>
+    <Record casebook={session.casebook}/>
   </section>
 }
 

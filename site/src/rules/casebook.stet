@@ -1,0 +1,36 @@
+// A witness's results over all their cases. One case is too few to show a pattern.
+import json { Json }
+import ./bill { Bill }
+import ./inquiry { Treatment }
+import ./verdict { Finding, Verdict }
+
+data Mark { treatment: Treatment, verdict: Verdict }
+data Entry { bill: Bill, case_number: Int, marks: List<Mark> }
+
+pub type Casebook { entries: List<Entry> }
+
+Mark is Json
+Entry is Json
+pub Casebook is Json
+
+pub fn Casebook.new() -> Casebook { Casebook { entries: [] } }
+
+pub fn Casebook.case_count(self) -> Int { @entries.size }
+
+pub fn Casebook.has_case(self, bill: Bill, case_number: Int) -> Bool {
+  @entries.any(entry => entry.bill == bill and entry.case_number == case_number)
+}
+
+pub fn Casebook.add(edit self, bill: Bill, case_number: Int, findings: [Finding]) {
+  // Only the first try at a case counts, since the replay gives the answers away.
+  claim if (old self).has_case(bill, case_number) { identical(self, old self) }
+  claim @has_case(bill, case_number)
+
+  if @has_case(bill, case_number) { return }
+  marks = findings.map(finding => Mark { treatment: finding.treatment, verdict: finding.verdict })
+  @entries.push(Entry { bill, case_number, marks })
+}
+
+pub fn Casebook.count(self, treatment: Treatment, verdict: Verdict) -> Int {
+  @entries.sum(entry => entry.marks.count(mark => mark == Mark { treatment, verdict }))
+}
