@@ -1,4 +1,5 @@
 // A game about false memories. The player watches a farce, hears it retold, and testifies.
+import widgets/toasts
 import ./screens/gossip { Gossip }
 import ./screens/interview { Interview }
 import ./screens/playbill { Playbill }
@@ -25,5 +26,6 @@ view Page() {
         :report => <Report/>
       }
     </main>
+    <toasts.ToastList/>
   </div>
 }

@@ -1,5 +1,6 @@
 // The constable's report: the totals, and then a replay of every answer.
 import widgets/tabs
+import ./invitation { Invitation }
 import ./record { Record }
 import ./encore { Encore }
 import ../rules/verdict { Tally, Verdict, tally }
@@ -46,6 +47,7 @@ pub view Report() {
     <Replay/>
     <div class="next">
       <button class="primary big" on.click={session.open_new_case()}>"Take another case"</button>
+      <Invitation/>
     </div>
     <Encore play={session.inquiry.play}/>
     <Record casebook={session.casebook}/>

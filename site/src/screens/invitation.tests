@@ -1,0 +1,36 @@
+import test_tabs { BrowserTab, css, open_tab, wait }
+import ./visits { hear_her_out }
+
+with test_tabs
+
+// Plays a gala night from the playbill to the report, and returns all that was said and asked.
+fn transcript(tab: BrowserTab) -> List<Text> {
+  tab.set_frame_rate(5)
+  tab.click("Raise the curtain")
+  wait(40s)
+  hear_her_out(tab)
+  var lines = tab.texts(css(".speech"))
+  tab.click("Face the constable")
+  for _ in 0..12 {
+    lines.append(tab.texts(css("#question, .lineup label")))
+    tab.click(css(".lineup label:first-child input"))
+    tab.click("I saw it")
+  }
+
+  lines
+}
+
+test "a friend who follows the link gets the very same case" {
+  set_time_limit(120s)
+  tab = open_tab("/")
+  tab.click("Gala night")
+  mine = transcript(tab)
+  expect tab.count(css("[role=tab]")) == 12
+  tab.click("Try this case on a friend")
+  (_, query) = (tab.copied() else "").cut('?')
+  expect transcript(open_tab("/?{query else ""}", browser: "friend")) == mine
+
+  tab.click("Take another case")
+  expect tab.is_checked("Gala night") and transcript(tab) != mine
+  expect tab.is_visible("Your record, over 2 cases")
+}
