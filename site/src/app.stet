@@ -1,4 +1,5 @@
 // A game about false memories. The player watches a farce, hears it retold, and testifies.
+import icons { Icon }
 import widgets/toasts
 import ./screens/gossip { Gossip }
 import ./screens/interview { Interview }
@@ -6,6 +7,7 @@ import ./screens/playbill { Playbill }
 import ./screens/report { Report }
 import ./screens/show { Show }
 import ./session
+import ./sound
 
 view Page() {
   <div class="house dark">
@@ -15,6 +17,14 @@ view Page() {
         if session.phase != :playbill {
           <button class="ghost small" on.click={session.open_new_case()}>"Start over"</button>
         }
+        <button
+          class="ghost small"
+          aria-label="Sound"
+          aria-pressed={sound.is_on}
+          on.click={sound.toggle()}
+        >
+          <Icon name={if sound.is_on { icons.volume_2 } else { icons.volume_x }}/>"Sound"
+        </button>
       </div>
     </header>
     <main>

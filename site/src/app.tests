@@ -1,4 +1,5 @@
-import test_tabs { css, open_tab }
+import test_tabs { css, open_tab, wait }
+import ./screens/visits { a_muddle, give_answers, hear_her_out }
 
 with test_tabs
 
@@ -13,4 +14,31 @@ test "a damaged link gives an ordinary case" {
   expect tab.is_checked("Matinée")
     and tab.texts(css(".case-number")) != ["Case no. {number}".trim()]
   expect tab.count(css(".cast li")) == 4
+}
+
+test "sound is off until it's asked for, and then stays on" {
+  tab = open_tab("/")
+  expect tab.attribute("Sound", "aria-pressed") == "false"
+  tab.click("Sound")
+  tab.reload()
+  expect tab.attribute("Sound", "aria-pressed") == "true"
+}
+
+test "a whole case can be played on a phone, with the sound on" {
+  set_time_limit(120s)
+  tab = open_tab("/?case=7")
+  tab.resize(360, 740)
+  tab.set_frame_rate(5)
+  tab.click("Sound")
+  expect not tab.overflows_horizontally(css("html"))
+  tab.click("Raise the curtain")
+  expect not tab.overflows_horizontally(css("html"))
+  wait(40s)
+  hear_her_out(tab)
+  expect not tab.overflows_horizontally(css("html"))
+  tab.click("Face the constable")
+  expect not tab.overflows_horizontally(css("html"))
+  give_answers(tab, a_muddle)
+  expect not tab.overflows_horizontally(css("html"))
+  expect tab.texts(css(".totals dd")) == ["1", "3", "2"]
 }

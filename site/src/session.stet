@@ -1,6 +1,7 @@
 // The case in hand, and how far the player has got with it.
 import router
 import storage
+import ./sound
 import ./rules/bill { Bill }
 import ./rules/casebook { Casebook }
 import ./rules/inquiry { Inquiry }
@@ -32,6 +33,7 @@ pub fn choose_bill(chosen: Bill) { @bill = chosen }
 
 pub fn go_to(next: Phase) {
   @phase = next
+  sound.hush()
   Window.scroll("html", 0, 0)
 }
 

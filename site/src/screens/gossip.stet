@@ -4,6 +4,7 @@ import ../art/townsfolk { Bystander }
 import ../rules/inquiry { Inquiry }
 import ../rules/wording { gossip }
 import ../session
+import ../sound
 
 const greeting =
   "Ooh, wasn’t that a carry-on? I was in the front row, dear, and I never miss a thing."
@@ -28,6 +29,12 @@ pub view Gossip() {
 
   live speeches = speeches_for(session.inquiry)
   live has_finished = @latest == @speeches.size - 1
+
+  task read_aloud {
+    restart on @latest, sound.is_on
+
+    sound.speak(@speeches[@latest])
+  }
 
   fn reply() {
     if @has_finished { return session.go_to(:interview) }

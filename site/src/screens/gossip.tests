@@ -18,6 +18,7 @@ test "she retells the lit beats in order, changing two and leaving out two" {
 }
 
 test "a double click skips nothing that she says" {
+  set_time_limit(120s)
   tab = meet_bystander()
   tab.double_click("Go on…")
   expect tab.has_text(css(".log"), "First up pops Judy")

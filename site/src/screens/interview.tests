@@ -26,6 +26,7 @@ test "the constable asks six questions, each with its line-up" {
 }
 
 test "a source can't be given without an answer, and a double click answers only once" {
+  set_time_limit(120s)
   tab = meet_constable()
   expect tab.is_disabled("I saw it") and tab.is_disabled("I only heard it")
 

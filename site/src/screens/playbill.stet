@@ -3,6 +3,12 @@ import ../art/theater { Theater }
 import ../motion/poster { poster }
 import ../rules/bill { Bill }
 import ../session
+import ../sound
+
+fn raise_curtain() {
+  sound.ring_up_curtain()
+  session.go_to(:show)
+}
 
 pub view Playbill() {
   live cast = session.inquiry.play.cast
@@ -27,9 +33,7 @@ pub view Playbill() {
       <fieldset aria-label="Choose a show">
         for bill in Bill.all { <Ticket bill={bill}/> }
       </fieldset>
-      <button class="primary big" autofocus on.click={session.go_to(:show)}>
-        "Raise the curtain"
-      </button>
+      <button class="primary big" autofocus on.click={raise_curtain()}>"Raise the curtain"</button>
     </div>
     <p class="hint">
       "Watch a farce of about 40 seconds. Hear a bystander retell it. Then tell the constable what you saw."

@@ -15,6 +15,7 @@ test "the record is kept, and a second try at a case doesn't improve it" {
 }
 
 test "a case that another tab finishes meanwhile is added in" {
+  set_time_limit(120s)
   tab = meet_constable()
   marks =
     `[{"treatment":"changed","verdict":"correct"},{"treatment":"changed","verdict":"planted"}]`

@@ -6,6 +6,7 @@ import ../motion/frame { as_seen }
 import ../motion/timing { split_clock }
 import ../rules/wording { narrate }
 import ../session
+import ../sound
 
 // How long the curtains take to open or close, in beats.
 const curtain_time = 0.5
@@ -34,6 +35,12 @@ pub view Show() {
     })
 
     session.go_to(:gossip)
+  }
+
+  task accompany {
+    run while @frame.shout is not none
+
+    sound.accompany(@beat.event)
   }
 
   <section class="show" aria-label="The show">
