@@ -26,6 +26,9 @@ html, body { background: #1a1024 }
 
 .marquee { display: grid; grid-template-columns: 1fr auto 1fr; align-items: center; min-height: 3.6rem; color: var(--dusk) }
 .case-number { font-variant: small-caps; letter-spacing: 0.06em; white-space: nowrap }
+.steps { display: flex; gap: 1.6rem; margin: 0; padding: 0; list-style: none; font-variant: small-caps; letter-spacing: 0.06em }
+.steps li { margin: 0 }
+.steps [aria-current=step] { box-shadow: 0 2px var(--gold); color: var(--gold) }
 .tools { grid-column: 3; grid-row: 1; display: flex; justify-content: end }
 
 .booth { position: relative; width: 100%; overflow: hidden; border: 5px solid var(--gold); border-radius: 14px; box-shadow: 0 0 0 3px var(--ink) }
@@ -34,6 +37,8 @@ html, body { background: #1a1024 }
 .shout { font: italic 900 29px var(--font-sans); fill: var(--ink); stroke: none; text-anchor: middle }
 .shout.whisper { fill: var(--paper); font-size: 36px; font-weight: 400 }
 
+button:where(:not(.primary, .ghost, [role=tab])) { background: #563a60 }
+button:where(:not(.primary, .ghost, [role=tab]):hover) { background: #6b4a77 }
 button.primary { border-color: transparent; background: var(--gold); color: var(--ink); font-weight: 700 }
 button.primary:hover:enabled { background: #ffd166 }
 button.big { height: auto; min-height: 3.2rem; padding-inline: 1.6rem; font-size: 1.2rem }
@@ -71,6 +76,7 @@ button.big { height: auto; min-height: 3.2rem; padding-inline: 1.6rem; font-size
 @keyframes pop { from { scale: 0.92; opacity: 0 } }
 
 @media (max-width: 44rem) {
+  .steps { display: none }
   .encounter { grid-template-columns: minmax(0, 1fr); gap: 0.8rem; padding-top: 0 }
   .portrait { display: grid; grid-template-columns: 4.6rem 1fr; border-width: 3px; border-radius: 14px }
   .portrait figcaption { align-content: center; padding-inline: 1rem; border-top: 0; text-align: start }

@@ -6,13 +6,14 @@ import ./screens/interview { Interview }
 import ./screens/playbill { Playbill }
 import ./screens/report { Report }
 import ./screens/show { Show }
-import ./session
+import ./session { Phase }
 import ./sound
 
 view Page() {
   <div class="house dark">
     <header class="marquee">
       <p class="case-number">"Case no. {session.case_number}"</p>
+      if session.phase != :playbill { <Steps/> }
       <div class="tools">
         if session.phase != :playbill {
           <button class="ghost small" on.click={session.open_new_case()}>"Start over"</button>
@@ -38,4 +39,19 @@ view Page() {
     </main>
     <toasts.ToastList/>
   </div>
+}
+
+view Steps() {
+  <ol class="steps" aria-label="Steps">
+    <Step phase={:show} label="Watch"/>
+    <Step phase={:gossip} label="Listen"/>
+    <Step phase={:interview} label="Testify"/>
+    <Step phase={:report} label="Replay"/>
+  </ol>
+}
+
+view Step(phase: Phase, label: Str) {
+  <li aria-current={if session.phase == phase { "step" } else { "false" }}>
+    {label}
+  </li>
 }

@@ -1,5 +1,7 @@
 import test_tabs { css, open_tab, wait }
-import ./screens/visits { a_muddle, give_answers, hear_her_out }
+import ./screens/visits {
+  a_muddle, finish_case, give_answers, hear_her_out, meet_constable, start_show,
+}
 
 with test_tabs
 
@@ -41,4 +43,17 @@ test "a whole case can be played on a phone, with the sound on" {
   give_answers(tab, a_muddle)
   expect not tab.overflows_horizontally(css("html"))
   expect tab.texts(css(".totals dd")) == ["1", "3", "2"]
+}
+
+test "clicking about at random breaks nothing, at any step" {
+  set_time_limit(120s)
+  step = each("Watch", "Testify", "Replay")
+  tab = match step {
+    "Watch" => start_show()
+    "Testify" => meet_constable()
+    else => finish_case(a_muddle)
+  }
+
+  expect tab.texts(css("[aria-current=step]")) == [step]
+  tab.run_random_steps(40)
 }

@@ -49,6 +49,7 @@ pub view Gossip() {
     </figure>
     <div class="conversation">
       <div class="log" role="log" aria-label="The conversation" tabindex="0">
+        <p class="hint">"The curtain falls. A lady takes you firmly by the elbow."</p>
         for i in 0..=@latest {
           <p id="speech-{i}" class="speech" class.earlier={i < @latest}>{@speeches[i]}</p>
           if i < @latest { <p class="reply">{reply_to(i)}</p> }

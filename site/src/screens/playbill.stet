@@ -36,7 +36,7 @@ pub view Playbill() {
       <button class="primary big" autofocus on.click={raise_curtain()}>"Raise the curtain"</button>
     </div>
     <p class="hint">
-      "Watch a farce of about 40 seconds. Hear a bystander retell it. Then tell the constable what you saw."
+      "Watch a very short farce. Hear a bystander retell it. Then tell the constable what you saw."
     </p>
   </section>
 }

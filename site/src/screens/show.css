@@ -7,3 +7,7 @@
 @media (max-height: 32rem) {
   .show { max-width: calc((100dvh - 4.5rem) * 1.88) }
 }
+
+@media (min-width: 34rem), (pointer: fine) {
+  .upright-only { display: none }
+}

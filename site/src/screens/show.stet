@@ -1,4 +1,4 @@
-// The performance, which the player sees just once.
+// The performance, which the player sees just once before testifying.
 import icons { Icon }
 import ../art/theater { Theater }
 import ../frames { each_frame }
@@ -69,6 +69,7 @@ pub view Show() {
         value={max(@clock, 0.0)}
       ></progress>
     </div>
-    <p class="hint">"Watch who does what, to whom, and with what. You’ll only see it once."</p>
+    <p class="hint">"Watch who does what, to whom, and with what. There will be questions."</p>
+    <p class="hint upright-only">"Turn your phone sideways for a better seat."</p>
   </section>
 }
