@@ -21,25 +21,61 @@
 html, body { background: #1a1024 }
 :is(p, h1, h2, h3, figure, dl, dd) { margin: 0; letter-spacing: normal }
 
-.house { min-height: 100dvh; padding: 0 1rem 2rem; color: var(--paper); background: radial-gradient(70rem 38rem at 50% 20rem, #47204a, transparent) }
+.house {
+  min-height: 100dvh;
+  padding: 0 1rem 2rem;
+  color: var(--paper);
+  background: radial-gradient(70rem 38rem at 50% 20rem, #47204a, transparent);
+}
 .house > * { max-width: 70rem; margin-inline: auto }
 
-.marquee { display: grid; grid-template-columns: 1fr auto 1fr; align-items: center; min-height: 3.6rem; color: var(--dusk) }
+.marquee {
+  display: grid;
+  grid-template-columns: 1fr auto 1fr;
+  align-items: center;
+  min-height: 3.6rem;
+  color: var(--dusk);
+}
 .case-number { font-variant: small-caps; letter-spacing: 0.06em; white-space: nowrap }
-.steps { display: flex; gap: 1.6rem; margin: 0; padding: 0; list-style: none; font-variant: small-caps; letter-spacing: 0.06em }
+.steps {
+  display: flex;
+  gap: 1.6rem;
+  margin: 0;
+  padding: 0;
+  list-style: none;
+  font-variant: small-caps;
+  letter-spacing: 0.06em;
+}
 .steps li { margin: 0 }
 .steps [aria-current=step] { box-shadow: 0 2px var(--gold); color: var(--gold) }
 .tools { grid-column: 3; grid-row: 1; display: flex; justify-content: end }
 
-.booth { position: relative; width: 100%; overflow: hidden; border: 5px solid var(--gold); border-radius: 14px; box-shadow: 0 0 0 3px var(--ink) }
+.booth {
+  position: relative;
+  width: 100%;
+  overflow: hidden;
+  border: 5px solid var(--gold);
+  border-radius: 14px;
+  box-shadow: 0 0 0 3px var(--ink);
+}
 .theater { display: block; width: 100% }
 .inked { stroke: var(--ink); stroke-width: 3; stroke-linejoin: round; stroke-linecap: round }
-.shout { font: italic 900 29px var(--font-sans); fill: var(--ink); stroke: none; text-anchor: middle }
+.shout {
+  font: italic 900 29px var(--font-sans);
+  fill: var(--ink);
+  stroke: none;
+  text-anchor: middle;
+}
 .shout.whisper { fill: var(--paper); font-size: 36px; font-weight: 400 }
 
 button:where(:not(.primary, .ghost, [role=tab])) { background: #563a60 }
 button:where(:not(.primary, .ghost, [role=tab]):hover) { background: #6b4a77 }
-button.primary { border-color: transparent; background: var(--gold); color: var(--ink); font-weight: 700 }
+button.primary {
+  border-color: transparent;
+  background: var(--gold);
+  color: var(--ink);
+  font-weight: 700;
+}
 button.primary:hover:enabled { background: #ffd166 }
 button.big { height: auto; min-height: 3.2rem; padding-inline: 1.6rem; font-size: 1.2rem }
 
@@ -56,12 +92,40 @@ button.big { height: auto; min-height: 3.2rem; padding-inline: 1.6rem; font-size
 @keyframes bob { to { translate: 0 9px } }
 
 /* Talking to the bystander or the constable. */
-.encounter { display: grid; grid-template-columns: minmax(10rem, 19rem) minmax(28rem, 1fr); gap: 2rem; align-items: start; padding-top: clamp(0.5rem, 7dvh, 4rem) }
-.portrait { overflow: hidden; border: 5px solid var(--gold); border-radius: 10rem 10rem 14px 14px; background: linear-gradient(#a5d6de, #f1f0d8) }
+.encounter {
+  display: grid;
+  grid-template-columns: minmax(10rem, 19rem) minmax(28rem, 1fr);
+  gap: 2rem;
+  align-items: start;
+  padding-top: clamp(0.5rem, 7dvh, 4rem);
+}
+.portrait {
+  overflow: hidden;
+  border: 5px solid var(--gold);
+  border-radius: 10rem 10rem 14px 14px;
+  background: linear-gradient(#a5d6de, #f1f0d8);
+}
 .portrait svg { display: block; width: 100%; margin-top: 8% }
-.portrait figcaption { margin: 0; padding: 0.6rem; border-top: 3px solid var(--ink); background: var(--paper); color: var(--ink); font-style: italic; text-align: center }
+.portrait figcaption {
+  margin: 0;
+  padding: 0.6rem;
+  border-top: 3px solid var(--ink);
+  background: var(--paper);
+  color: var(--ink);
+  font-style: italic;
+  text-align: center;
+}
 .portrait strong { display: block; font-size: 1.3rem; font-style: normal }
-.speech { max-width: none; padding: 1rem 1.4rem; border-radius: 1.4rem 1.4rem 1.4rem 0.2rem; background: var(--paper); color: var(--ink); font-size: clamp(1.1rem, 2.2vw, 1.45rem); font-weight: 400; line-height: 1.4 }
+.speech {
+  max-width: none;
+  padding: 1rem 1.4rem;
+  border-radius: 1.4rem 1.4rem 1.4rem 0.2rem;
+  background: var(--paper);
+  color: var(--ink);
+  font-size: clamp(1.1rem, 2.2vw, 1.45rem);
+  font-weight: 400;
+  line-height: 1.4;
+}
 
 .talking, .blinking { transform-box: fill-box; transform-origin: 50% 20% }
 
@@ -78,6 +142,16 @@ button.big { height: auto; min-height: 3.2rem; padding-inline: 1.6rem; font-size
 @media (max-width: 44rem) {
   .steps { display: none }
   .encounter { grid-template-columns: minmax(0, 1fr); gap: 0.8rem; padding-top: 0 }
-  .portrait { display: grid; grid-template-columns: 4.6rem 1fr; border-width: 3px; border-radius: 14px }
-  .portrait figcaption { align-content: center; padding-inline: 1rem; border-top: 0; text-align: start }
+  .portrait {
+    display: grid;
+    grid-template-columns: 4.6rem 1fr;
+    border-width: 3px;
+    border-radius: 14px;
+  }
+  .portrait figcaption {
+    align-content: center;
+    padding-inline: 1rem;
+    border-top: 0;
+    text-align: start;
+  }
 }

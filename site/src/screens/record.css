@@ -1,8 +1,20 @@
-.record { display: grid; grid-template-columns: repeat(auto-fit, minmax(min(100%, 22rem), 1fr)); gap: 1.6rem 3rem; padding-top: 1.6rem; border-top: 2px dotted #563a60 }
+.record {
+  display: grid;
+  grid-template-columns: repeat(auto-fit, minmax(min(100%, 22rem), 1fr));
+  gap: 1.6rem 3rem;
+  padding-top: 1.6rem;
+  border-top: 2px dotted #563a60;
+}
 .bars, aside { display: grid; align-content: start; gap: 0.9rem }
 h2 { color: var(--gold); font-size: 1.6rem }
 
-.legend { display: flex; flex-wrap: wrap; justify-content: space-between; column-gap: 1rem; max-width: none }
+.legend {
+  display: flex;
+  flex-wrap: wrap;
+  justify-content: space-between;
+  column-gap: 1rem;
+  max-width: none;
+}
 .legend span { color: var(--dusk) }
 .bar { display: flex; gap: 3px; height: 1.2rem; margin-top: 0.2rem }
 .bar div { border-radius: 4px; background: var(--verdict) }
