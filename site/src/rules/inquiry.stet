@@ -37,6 +37,20 @@ pub fn Inquiry.treatment_of(self, question: Question) -> Treatment {
   if remark.twist is none { :repeated } else { :changed }
 }
 
+// A witness is never asked to name a puppet who was offstage or shut in a box at the time, or a
+// prop that was still in the wings.
+pub proof fn answers_were_on_stage(inquiry: Inquiry, number: Int) {
+  require 0 <= number < inquiry.questions.size
+
+  spec question = inquiry.questions[number]
+  spec beat = inquiry.play.beats[question.beat]
+  claim if question.truth is :puppet(puppet) {
+    beat.before.shows(puppet) or beat.after.shows(puppet)
+  }
+
+  claim if question.truth is :prop(prop) { beat.after.place_of(prop) != :wings }
+}
+
 // They're in the order of the play, and no two are about the same beat.
 fn choose_questions(play: Play, count: Int, edit rng: Rng) -> List<Question> {
   claim every question in result { is_fair(play, question) }

@@ -11,6 +11,10 @@ pub type Beat {
   pub readonly after: Stage,
 }
   claim @before.allows(@event) and identical(@after, @before.after(@event))
+  // Whoever and whatever takes part is on the stage.
+  claim if @event.actor() is some(actor) { @before.shows(actor) or @after.shows(actor) }
+  claim if @event.target() is some(target) { @before.shows(target) }
+  claim if @event.prop() is some(prop) { @after.place_of(prop) != :wings }
 
 // The cast is in the order in which they stand, from left to right.
 pub type Play { pub readonly cast: List<Puppet>, pub readonly beats: List<Beat> }

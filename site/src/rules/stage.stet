@@ -71,6 +71,13 @@ pub fn Stage.after(self, event: Event) -> Stage {
     }
   }
 
+  // A prop that has come on never vanishes, and the crocodile gives nothing back.
+  claim every prop: Prop {
+    if @place_of(prop) != :wings { result.place_of(prop) != :wings }
+  }
+
+  claim if @place_of(:sausages) == :crocodile { result.place_of(:sausages) == :crocodile }
+
   // Whoever acts can be seen, as the event begins or as it ends.
   claim if event.actor() is some(actor) { @shows(actor) or result.shows(actor) }
 
