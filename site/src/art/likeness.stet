@@ -5,7 +5,7 @@ import ./props { CrateShape, PropShape }
 import ./puppets { Body, Head }
 
 pub view Likeness(detail: Detail) {
-  <svg class="likeness inked" viewBox="-85 -85 170 170" aria-hidden="true">
+  <svg class="likeness inked" viewBox="-85 -85 170 170" aria-hidden="true" data-of={detail.title()}>
     match detail {
       :puppet(puppet) => {
         <g transform="translate(0 180)"><Body puppet={puppet}/></g>

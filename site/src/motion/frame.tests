@@ -44,3 +44,21 @@ test "a blackout shows nothing of what happens in it" {
   for t in [0.1, 0.3, climax, 0.9] { expect as_seen(play, dark, t) == Frame { darkness: 1.0 } }
   expect as_seen(play, dark, 0.09).puppets == with_lights_on(play, dark, 0.0).puppets
 }
+
+test "each beat starts and ends with every prop drawn in its holder's hand" (
+  bill: Bill,
+  case_number: Int,
+) {
+  play = Inquiry(bill, case_number).play
+  for index, beat in play.beats {
+    for (t, stage) in [(0.0, beat.before), (1.0, beat.after)] {
+      frame = with_lights_on(play, index, t)
+      for sprite in frame.props {
+        :hand(holder) = stage.place_of(sprite.prop) else continue
+        grip = frame.puppets.first_where(it => it.puppet == holder)?.pose.grip()
+          else panic("its holder isn't drawn")
+        expect (sprite.at.x - grip.x).abs() + (sprite.at.y - grip.y).abs() < 0.01
+      }
+    }
+  }
+}

@@ -47,3 +47,12 @@ test "every beat and every remark can be put into words" (bill: Bill, case_numbe
   for beat in inquiry.play.beats { expect not narrate(beat.event).text().has('>') }
   for remark in inquiry.retelling { expect not gossip(inquiry.play, remark).text().has('>') }
 }
+
+test "whoever does something is named before whoever it's done to" (event: Event) {
+  for template in [plain_template(event), gossip_template(event)] {
+    if template.find_bytes("<actor>") is some(actor)
+        and template.find_bytes("<target>") is some(target) {
+      expect actor < target
+    }
+  }
+}

@@ -20,6 +20,10 @@ test "the constable asks six questions, each with its line-up" {
     expect tab.is_visible("Question {i + 1} of 6") and tab.is_visible(words)
     expect tab.is_focused(css("h2"))
     expect tab.texts(css(".lineup label")).join(", ") == lineup
+    for place, name in tab.texts(css(".lineup label")) {
+      expect tab.attribute(css(".lineup label:nth-child({place + 1}) svg"), "data-of") == name
+    }
+
     tab.click(css(".lineup label:first-child input"))
     tab.click("I saw it")
   }

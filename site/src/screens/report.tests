@@ -69,3 +69,19 @@ test "the replay opens on a planted memory, and acts out both versions" {
   expect tab.attribute(css(".real .open"), "data-crate") == "starry"
   expect tab.attribute(css(".remembered .open"), "data-crate") == "striped"
 }
+
+test "a right answer is explained by its source, and by what the bystander did" {
+  tab = finish_case(the_truth, heard: [3, 5, 6])
+  rulings = [
+    "Right, and all your own work.",
+    "Right, and this time so was she.",
+    "Right. You did hear it, and it was there on the stage as well.",
+    "Right. She told you otherwise, and you trusted your own eyes.",
+    "Right, though you put it down to hearsay. She skipped this moment.",
+    "Right, though you put it down to hearsay. She told it differently.",
+  ]
+  for i, ruling in rulings {
+    tab.click("{i + 1}. Right")
+    expect tab.texts(css(".ruling")) == [ruling]
+  }
+}

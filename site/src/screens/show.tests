@@ -25,9 +25,10 @@ test "a blackout gives nothing away" {
 test "nothing is missed during a pause, or while the tab is hidden" {
   tab = start_show()
   wait(14s)
+  expect tab.count(css(".closed")) == 0
   tab.click("Pause")
   wait(1m)
-  expect tab.is_visible("No peeking.")
+  expect tab.is_visible("No peeking.") and tab.count(css(".closed")) == 1
   tab.click("Resume")
   tab.hide()
   wait(1m)
