@@ -28,7 +28,7 @@ The proofs are about the code in site/src/rules, and cover calls that return. No
 **The constable asks only about events that were visible on stage.** Every show has a blackout in which a prop changes hands, so there's always something that he mustn't ask about.
 
 - *Proved:* Every question is about a moment when the lights were on. Its true answer is what happened then, and is among the choices. If that's a puppet, the puppet was in view as the moment began or as it ended, and if it's a prop, it had come on.
-- *Only tested:* The true answer is drawn in the open part of the stage, and a blackout draws none of the action. A question's words fit just one moment.
+- *Only tested:* The code that reads who did what out of an event, which the proofs take on trust. The true answer is drawn in the open part of the stage, and a blackout draws none of the action. A question's words fit just one moment.
 
 **An error counts as planted only when it matches a false detail in the retelling.** It has to match in the same role and at the same moment. If she says that the Ghost stole the sausages, and you say that the Ghost threw the fish, that's a lapse.
 
