@@ -64,7 +64,7 @@ table gossip_template(event: Event) -> Str {
   :enter(_, _)     => "In comes <actor>, waving <prop> about."
   :steal(_, _)     => "Next thing, <actor> creeps up on tiptoe and pinches the sausages, bold as brass!"
   :give(_, _, _)   => "I did like it when <actor> bowed and gave <prop> to <target>. Manners cost nothing."
-  :toss(_, _, _)   => "Then <actor> flings <prop> through the air, and <target> catches it. Could have had an eye out."
+  :toss(_, _, _)   => "Then <actor> flings <prop> through the air, and <target> makes the catch. Could have had an eye out."
   :tug(_, _, _)    => "There was that tug of war over <prop>, and <actor> won. I thought something would rip."
   :wallop(_, _, _) => "And when <actor> walloped <target> with <prop>, I felt it in my own teeth."
   :kiss(_, _)      => "Then <actor> plants a great big kiss on <target>. In front of children!"
@@ -73,7 +73,7 @@ table gossip_template(event: Event) -> Str {
   :stash(_, _, _)  => "I saw <actor> stuff <prop> into <crate>. You can’t get much past me."
   :fetch(_, _, _)  => "Then <actor> has a rummage and comes up with <prop>. Finders keepers, I suppose."
   :hide(_, _)      => "And <actor> dives head first into <crate>. I couldn’t, not with my knees."
-  :spring(_, _, _) => "Up flies a lid, “Boo!”, and poor <target> jumps a mile. So did my ice cream."
+  :spring(_, _, _) => "Up flies a lid, “Boo!”, and <target> jumps a mile, poor thing. So did my ice cream."
   :chomp(_, _)     => "And to top it all, up comes that crocodile in <hat> and snaps the sausages off <target>. The teeth on it!"
 }
 

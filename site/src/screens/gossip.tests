@@ -11,7 +11,7 @@ test "she retells the lit beats in order, changing two and leaving out two" {
     "First up pops Judy, bowing like royalty. In comes Mr. Punch, waving a broom about.",
     "Then along comes the Ghost with the sausages. Best pork, by the look of them. And when the Doctor walloped Mr. Punch with a fish, I felt it in my own teeth.",
     "Next thing, the Doctor creeps up on tiptoe and pinches the sausages, bold as brass! Then the Ghost does that balancing act with a fish. My Harold tried that once. We don’t speak of it.",
-    "Then Mr. Punch flings a broom through the air, and the Doctor catches it. Could have had an eye out. Up flies a lid, “Boo!”, and poor Mr. Punch jumps a mile. So did my ice cream.",
+    "Then Mr. Punch flings a broom through the air, and the Doctor makes the catch. Could have had an eye out. Up flies a lid, “Boo!”, and Mr. Punch jumps a mile, poor thing. So did my ice cream.",
     "And to top it all, up comes that crocodile in a crown and snaps the sausages off the Ghost. The teeth on it!",
     farewell,
   ]
