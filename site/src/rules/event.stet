@@ -1,4 +1,5 @@
 // The things that can happen in a farce, and who and what takes part in each.
+import ./directions { parts_in, plays_role }
 import ./troupe { Crate, Detail, Hat, Prop, Puppet }
 
 pub type Event =
@@ -28,6 +29,8 @@ pub type Place = wings | hand(Puppet) | inside(Crate) | crocodile
 pub data Transfer { prop: Prop, from: Place, to: Place }
 
 pub fn Event.actor(self) -> Puppet? {
+  claim result == parts_in(self).actor
+
   match self {
     :bow(actor) | :deliver(actor) | :enter(actor, _) | :balance(actor, _) => actor
     :steal(actor, _) | :kiss(actor, _) | :chase(actor, _) | :hide(actor, _) => actor
@@ -38,6 +41,8 @@ pub fn Event.actor(self) -> Puppet? {
 }
 
 pub fn Event.target(self) -> Puppet? {
+  claim result == parts_in(self).target
+
   match self {
     :steal(_, target) | :kiss(_, target) | :chase(_, target) | :chomp(target, _) => target
     :give(_, target, _) | :toss(_, target, _) | :tug(_, target, _) => target
@@ -47,6 +52,8 @@ pub fn Event.target(self) -> Puppet? {
 }
 
 pub fn Event.prop(self) -> Prop? {
+  claim result == parts_in(self).prop
+
   match self {
     :deliver(_) | :steal(_, _) | :chomp(_, _) => Prop.sausages
     :enter(_, prop) | :balance(_, prop) | :stash(_, prop, _) | :fetch(_, prop, _) => prop
@@ -56,6 +63,8 @@ pub fn Event.prop(self) -> Prop? {
 }
 
 pub fn Event.crate(self) -> Crate? {
+  claim result == parts_in(self).crate
+
   match self {
     :stash(_, _, crate) | :fetch(_, _, crate) | :hide(_, crate) | :spring(_, _, crate) => crate
     else => none
@@ -64,6 +73,8 @@ pub fn Event.crate(self) -> Crate? {
 
 // Returns none if nothing plays that role in this event.
 pub fn Event.detail(self, role: Role) -> Detail? {
+  claim every detail: Detail { (result == detail) == plays_role(detail, role, self) }
+
   match role {
     :actor => Detail.puppet(try @actor())
     :target => Detail.puppet(try @target())

@@ -5,6 +5,8 @@ import ./play { Play }
 import ./playwright
 import ./question { Question, is_fair, pose }
 import ./retelling { Remark, is_sound, mislead }
+import ./stage { Stage }
+import ./troupe { Prop }
 
 // What the bystander did with a detail that the constable asks about.
 pub type Treatment = changed | repeated | left_out
@@ -49,6 +51,31 @@ pub proof fn answers_were_on_stage(inquiry: Inquiry, number: Int) {
   }
 
   claim if question.truth is :prop(prop) { beat.after.place_of(prop) != :wings }
+
+  // Nor was that prop shut in a box throughout, or in the hand of someone who was hiding.
+  claim if question.truth is :prop(prop) {
+    is_held_in_view(beat.before, prop) or is_held_in_view(beat.after, prop)
+  }
+}
+
+spec fn is_held_in_view(stage: Stage, prop: Prop) -> Bool {
+  stage.place_of(prop) is :hand(holder) and stage.shows(holder)
+}
+
+// A witness who just keeps an eye on the sausages is never contradicted. The thief is whoever has
+// them after the theft, and the crocodile robs whoever had them last.
+pub proof fn answers_follow_the_sausages(inquiry: Inquiry, number: Int) {
+  require 0 <= number < inquiry.questions.size
+
+  spec question = inquiry.questions[number]
+  spec beat = inquiry.play.beats[question.beat]
+  claim if beat.event is :steal(_, _) and question.role == :actor {
+    beat.after.place_of(:sausages) is :hand(holder) and question.truth == :puppet(holder)
+  }
+
+  claim if beat.event is :chomp(_, _) and question.role == :target {
+    beat.before.place_of(:sausages) is :hand(holder) and question.truth == :puppet(holder)
+  }
 }
 
 // They're in the order of the play, and no two are about the same beat.

@@ -1,7 +1,8 @@
 // A play is a run of events that can really be performed, one after another.
+import ./directions { props_follow, puppets_follow }
 import ./event { Event }
 import ./stage { Stage }
-import ./troupe { Puppet }
+import ./troupe { Prop, Puppet }
 
 // One step of a play. If it isn't lit, it happens in a blackout, and the audience sees nothing.
 pub type Beat {
@@ -11,6 +12,7 @@ pub type Beat {
   pub readonly after: Stage,
 }
   claim @before.allows(@event) and identical(@after, @before.after(@event))
+  claim props_follow(@event, @before, @after) and puppets_follow(@event, @before, @after)
   // Whoever and whatever takes part is on the stage.
   claim if @event.actor() is some(actor) { @before.shows(actor) or @after.shows(actor) }
   claim if @event.target() is some(target) { @before.shows(target) }
@@ -18,6 +20,11 @@ pub type Beat {
 
 // The cast is in the order in which they stand, from left to right.
 pub type Play { pub readonly cast: List<Puppet>, pub readonly beats: List<Beat> }
+  // Everything starts in the wings.
+  claim if @beats.first() is some(first) {
+    every prop: Prop { first.before.place_of(prop) == :wings }
+      and every puppet: Puppet { first.before.position_of(puppet) == :offstage }
+  }
   // Nothing moves between one beat and the next.
   claim every i in 1..@beats.size { identical(@beats[i].before, @beats[i - 1].after) }
 

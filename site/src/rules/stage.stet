@@ -1,4 +1,5 @@
 // Where every puppet and prop is between two events, and which events can come next.
+import ./directions { props_follow, puppets_follow }
 import ./event { Event, Place }
 import ./troupe { Crate, Prop, Puppet }
 
@@ -61,6 +62,8 @@ fn Stage.is_vacant(self, crate: Crate) -> Bool {
 
 pub fn Stage.after(self, event: Event) -> Stage {
   proved require @allows(event)
+  claim props_follow(event, self, result)
+  claim puppets_follow(event, self, result)
 
   // The prop that the event moves arrives, and every other prop stays where it was.
   claim every prop: Prop {
