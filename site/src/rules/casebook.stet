@@ -26,6 +26,24 @@ pub fn Casebook.add(edit self, bill: Bill, case_number: Int, findings: [Finding]
   claim if (old self).has_case(bill, case_number) { identical(self, old self) }
   claim @has_case(bill, case_number)
 
+  // A first try adds each of its answers to the record once, and loses nothing that was there.
+  claim if not (old self).has_case(bill, case_number) {
+    every treatment: Treatment {
+      every verdict: Verdict {
+        added = findings.count(it => it.treatment == treatment and it.verdict == verdict)
+        @count(treatment, verdict) == (old self).count(treatment, verdict) + added
+      }
+    }
+  }
+
+  // No other case is marked as tried, or is forgotten.
+  claim every other_bill: Bill {
+    every other_number: Int {
+      (other_bill, other_number) == (bill, case_number)
+        or @has_case(other_bill, other_number) == (old self).has_case(other_bill, other_number)
+    }
+  }
+
   if @has_case(bill, case_number) { return }
   marks = findings.map(finding => Mark { treatment: finding.treatment, verdict: finding.verdict })
   @entries.push(Entry { bill, case_number, marks })

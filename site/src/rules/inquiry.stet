@@ -18,6 +18,31 @@ pub type Inquiry {
 }
   claim every question in @questions { is_fair(@play, question) }
   claim every remark in @retelling { is_sound(@play, remark) }
+  claim asks_in_order(@questions) and tells_in_order(@retelling)
+  claim every remark in @retelling { is_followed_up(remark, @questions) }
+
+// These two also say that no moment is asked about, or told, twice.
+spec fn asks_in_order(questions: [Question]) -> Bool {
+  every later in 0..questions.size {
+    every earlier in 0..later { questions[earlier].beat < questions[later].beat }
+  }
+}
+
+spec fn tells_in_order(remarks: [Remark]) -> Bool {
+  every later in 0..remarks.size {
+    every earlier in 0..later { remarks[earlier].beat < remarks[later].beat }
+  }
+}
+
+// If she changes a detail, the constable asks about that very detail, and offers her version of it.
+spec fn is_followed_up(remark: Remark, questions: [Question]) -> Bool {
+  twist = remark.twist else return true
+  any question in questions {
+    question.beat == remark.beat
+      and question.role == twist.role
+      and question.choices.has(twist.detail)
+  }
+}
 
 // The same bill and case number always give the same inquiry.
 pub fn Inquiry.new(bill: Bill, case_number: Int) -> Inquiry {
@@ -78,9 +103,9 @@ pub proof fn answers_follow_the_sausages(inquiry: Inquiry, number: Int) {
   }
 }
 
-// They're in the order of the play, and no two are about the same beat.
 fn choose_questions(play: Play, count: Int, edit rng: Rng) -> List<Question> {
   claim every question in result { is_fair(play, question) }
+  claim asks_in_order(result)
 
   var questions = List<Question>()
   for beat in 0..play.beats.size {
@@ -99,7 +124,8 @@ fn retell(
   edit rng: Rng,
 ) -> List<Remark> {
   proved require every question in questions { is_fair(play, question) }
-  claim every remark in result { is_sound(play, remark) }
+  claim every remark in result { is_sound(play, remark) and is_followed_up(remark, questions) }
+  claim tells_in_order(result)
 
   var remarks = List<Remark>()
   for beat in 0..play.beats.size {

@@ -1,5 +1,6 @@
 // What the constable may ask.
 import random { Rng }
+import ./directions { plays_role }
 import ./event { Event, Role }
 import ./play { Play }
 import ./troupe { Crate, Detail, Hat, Prop }
@@ -9,12 +10,13 @@ const choice_count = 4
 // Asks what played a role in one of the play's beats.
 pub data Question { beat: Int, role: Role, truth: Detail, choices: List<Detail> }
 
-// A question is fair if the lights were on, its true answer is what really happened, and that
-// answer is among the choices.
+// A question is fair if the lights were on, the constable has words for it, its true answer is what
+// really happened, and that answer is among the choices.
 pub spec fn is_fair(play: Play, question: Question) -> Bool {
   0 <= question.beat < play.beats.size
     and play.beats[question.beat].is_lit
-    and play.beats[question.beat].event.detail(question.role) == question.truth
+    and prompt(play.beats[question.beat].event, question.role) is not none
+    and plays_role(question.truth, question.role, play.beats[question.beat].event)
     and question.choices.has(question.truth)
 }
 

@@ -1,5 +1,6 @@
 // The bystander's version of the play.
 import random { Rng }
+import ./directions { plays_role }
 import ./event { Role }
 import ./play { Play }
 import ./question { Question, is_fair }
@@ -16,7 +17,7 @@ pub spec fn is_sound(play: Play, remark: Remark) -> Bool {
   0 <= remark.beat < play.beats.size
     and play.beats[remark.beat].is_lit
     and if remark.twist is some(twist) {
-      play.beats[remark.beat].event.detail(twist.role) != twist.detail
+      not plays_role(twist.detail, twist.role, play.beats[remark.beat].event)
     } else {
       true
     }

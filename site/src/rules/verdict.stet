@@ -1,4 +1,5 @@
 // Judges a witness's answers, and counts planted memories apart from ordinary lapses.
+import ./directions { plays_role }
 import ./inquiry { Inquiry, Treatment }
 import ./question { Question }
 import ./retelling { Remark, Twist }
@@ -48,9 +49,28 @@ pub fn examine(inquiry: Inquiry, answers: [Answer]) -> List<Finding> {
 
   // A witness is told that they're right exactly when they say what happened in the play.
   claim every finding in result {
-    (finding.verdict == :correct)
-      == (inquiry.play.beats[finding.question.beat].event.detail(finding.question.role)
-        == finding.answer.choice)
+    event = inquiry.play.beats[finding.question.beat].event
+    (finding.verdict == :correct) == plays_role(finding.answer.choice, finding.question.role, event)
+  }
+
+  // She's never blamed for an error unless the remark that the replay quotes has that error in it.
+  claim every finding in result {
+    if finding.verdict == :planted {
+      finding.treatment == :changed
+        and inquiry.remark_on(finding.question.beat)?.twist
+          == Twist { role: finding.question.role, detail: finding.answer.choice }
+    }
+  }
+
+  // What she's said to have changed or left out, she really did.
+  claim every finding in result {
+    (finding.treatment == :changed)
+      == any detail: Detail { was_suggested(inquiry.retelling, finding.question, detail) }
+  }
+
+  claim every finding in result {
+    (finding.treatment == :left_out)
+      == every remark in inquiry.retelling { remark.beat != finding.question.beat }
   }
 
   var findings = List<Finding>()
