@@ -1,6 +1,7 @@
 // A game about false memories. The player watches a farce, hears it retold, and testifies.
 import icons { Icon }
 import widgets/toasts
+import ./frames { each_frame }
 import ./screens/gossip { Gossip }
 import ./screens/interview { Interview }
 import ./screens/playbill { Playbill }
@@ -8,6 +9,9 @@ import ./screens/report { Report }
 import ./screens/show { Show }
 import ./session { Phase }
 import ./sound
+
+// No control skips from the show to the gossip. Only the end of an animation leads there.
+claim before session.go_to(next) { next != :gossip or each_frame returned _ }
 
 view Page() {
   <div class="house dark">

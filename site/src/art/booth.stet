@@ -35,7 +35,13 @@ pub view Shelf() {
 
 // They're closed at 0, and open at 1.
 pub view Curtains(openness: F64) {
-  <g class.closed={openness == 0.0} transform="scale({1.0 - 0.91 * openness} 1)"><Curtain/></g>
+  <g
+    class.closed={openness == 0.0}
+    class.parted={openness == 1.0}
+    transform="scale({1.0 - 0.91 * openness} 1)"
+  >
+    <Curtain/>
+  </g>
   <g transform="translate({stage_width} 0) scale({0.91 * openness - 1.0} 1)"><Curtain/></g>
   <Pelmet/>
 }

@@ -1,4 +1,6 @@
-import test_tabs { css, wait }
+import test_tabs { BrowserTab, css, wait }
+import ../rules/bill { Bill }
+import ../rules/inquiry { Inquiry }
 import ./visits { start_show }
 
 with test_tabs
@@ -46,4 +48,53 @@ test "starting over stops the show, and opens a different case" {
   wait(1m)
   expect tab.is_visible("Raise the curtain")
   expect tab.texts(css(".case-number")) != ["Case no. 7"] and not tab.address().contains("case")
+}
+
+// A stretch of the show that has one caption, and how many frames it lasts.
+data Sighting { caption: Text, frames: Int }
+
+fn add_frames(edit sightings: List<Sighting>, caption: Str, frames: Int) {
+  if sightings.last()?.caption == caption {
+    sightings[sightings.size - 1].frames += frames
+  } else {
+    sightings.push(Sighting { caption, frames })
+  }
+}
+
+// Looks at every frame until the bystander comes, and counts those with the curtains fully open.
+fn watch(tab: BrowserTab, frame_rate: Int, within: Duration) -> List<Sighting> {
+  tab.set_frame_rate(frame_rate)
+  var sightings = List<Sighting>(), elapsed = 0s
+  while tab.count(css(".conversation")) == 0 {
+    wait(1s / frame_rate)
+    elapsed += 1s / frame_rate
+    expect elapsed < within
+    if tab.count(css(".show .parted")) == 1 {
+      add_frames(edit sightings, tab.texts(css(".show [role=status]")).join(""), 1)
+    }
+  }
+
+  sightings
+}
+
+fn expect_whole_show(sightings: [Sighting], bill: Bill, frames_per_beat: Int) {
+  var expected = List<Sighting>()
+  for beat in Inquiry(bill, 7).play.beats {
+    caption: Text = if beat.is_lit { narrate(beat.event).text() } else { "The lights went out." }
+    add_frames(edit expected, caption, frames_per_beat)
+  }
+
+  expect sightings.map(it => it.caption) == expected.map(it => it.caption)
+
+  // A frame that falls just between two beats may count for either.
+  for i, sighting in sightings { expect (sighting.frames - expected[i].frames).abs() <= 1 }
+}
+
+test "every moment of every show gets its full time, with the curtains open" {
+  (bill, frames_per_beat) = each((Bill.matinee, 15), (Bill.evening, 12), (Bill.gala, 9))
+  expect_whole_show(watch(start_show(bill), frame_rate: 5, within: 40s), bill, frames_per_beat)
+}
+
+test "a machine that can't keep up slows the show down, and skips none of it" {
+  expect_whole_show(watch(start_show(:gala), frame_rate: 1, within: 3m), :gala, frames_per_beat: 7)
 }

@@ -1,4 +1,4 @@
-// Steps that the screens' tests share. They play the matinée of case 7, which goes like this:
+// Steps that the screens' tests share. Most play the matinée of case 7, which goes like this:
 //
 //    0  Judy bows.
 //    1  The Doctor arrives with a fish.              Asked about. The bystander leaves it out.
@@ -13,10 +13,11 @@
 //   10  The Ghost springs out at Punch.
 //   11  The crocodile, in a crown, robs Judy.        Asked about. She says that it robbed the Ghost.
 import test_tabs { BrowserTab, css, open_tab, wait }
+import ../rules/bill { Bill }
 
 // At a matinée the curtains take 1.5 seconds to open, and each beat takes 3.
-pub fn start_show() -> BrowserTab {
-  tab = open_tab("/?case=7")
+pub fn start_show(bill: Bill = :matinee, case_number: Int = 7) -> BrowserTab {
+  tab = open_tab("/?case={case_number}&show={bill.name}")
   tab.set_frame_rate(5)
   tab.click("Raise the curtain")
   tab
