@@ -6,10 +6,13 @@ import ../motion/frame { outcry }
 import ../rules/bill { Bill }
 import ../rules/event { Event, Role, all_events }
 import ../rules/inquiry { Inquiry }
-import ../rules/play { Beat }
+import ../rules/play { Beat, Play }
+import ../rules/question { Question }
+import ../rules/retelling { Remark, Twist }
 import ../rules/stage { Stage }
-import ../rules/troupe { Detail }
-import ./visits { hear_her_out, start_show }
+import ../rules/troupe { Detail, Prop }
+import ../rules/wording { ask, gossip, narrate, whereabouts }
+import ./visits { give_answers, hear_her_out, meet_bystander, meet_constable, start_show }
 
 with test_tabs
 
@@ -85,10 +88,7 @@ fn sprite_of(detail: Detail) -> Text {
 test "each picture in a line-up is of the thing that's named under it" {
   set_time_limit(120s)
   (bill, case_number) = each(tour)
-  tab = start_show(bill, case_number)
-  wait(40s)
-  hear_her_out(tab)
-  tab.click("Face the constable")
+  tab = meet_constable(bill, case_number)
   for question in Inquiry(bill, case_number).questions {
     expect tab.texts(css(".lineup label")) == question.choices.map(it => Text(it.title()))
     for i, choice in question.choices {
@@ -100,4 +100,82 @@ test "each picture in a line-up is of the thing that's named under it" {
   }
 
   expect tab.is_visible("A perfect witness.")
+}
+
+// Goes by the words that were on the screen, and not by the retelling that the verdicts use.
+fn label_for(choice: Detail, question: Question, play: Play, heard: Str) -> Text {
+  if choice == question.truth { return "Right" }
+  version = Remark { beat: question.beat, twist: Twist { role: question.role, detail: choice } }
+  if heard.contains(gossip(play, version).text()) { "Planted" } else { "Lapse" }
+}
+
+test "any answer is called planted exactly when it's false and she was seen to say it" {
+  set_time_limit(120s)
+  (bill, case_number) = each(tour)
+  place_in_lineup = each(0..4)
+  inquiry = Inquiry(bill, case_number)
+  tab = meet_bystander(bill, case_number)
+  hear_her_out(tab)
+  speeches = tab.texts(css(".speech"))
+  heard = speeches[1..speeches.size - 1].join(" ")
+  expect heard == inquiry.retelling.map(remark => gossip(inquiry.play, remark).text()).join(" ")
+
+  tab.click("Face the constable")
+  var labels = List<Text>()
+  for i, question in inquiry.questions {
+    expect tab.texts(css("#question")) == [ask(inquiry.play, question)]
+    choice = question.choices[place_in_lineup % question.choices.size]
+    tab.click(choice.title())
+    tab.click(if i % 2 == 0 { "I saw it" } else { "I only heard it" })
+    labels.push("{i + 1}. {label_for(choice, question, inquiry.play, heard)}")
+  }
+
+  expect tab.texts(css("[role=tab]")) == labels
+  expect tab.texts(css(".totals dd"))
+    == ["Right", "Lapse", "Planted"].map(verdict => "{labels.count(it => it.ends_with(verdict))}")
+}
+
+fn wrong_answer_to(question: Question) -> Detail {
+  question.choices.first_where(it => it != question.truth) else panic("a line-up has several")
+}
+
+test "the replay draws the real moment, and beside it the same moment with the witness's answer" {
+  set_time_limit(120s)
+  (bill, case_number) = each(tour)
+  inquiry = Inquiry(bill, case_number)
+  tab = meet_constable(bill, case_number)
+  give_answers(tab, inquiry.questions.map(question => wrong_answer_to(question).title()))
+  for i, question in inquiry.questions {
+    tab.click(tab.texts(css("[role=tab]"))[i])
+    wait(3s)
+    (beat, answer) = (inquiry.play.beats[question.beat], wrong_answer_to(question))
+    expect tab.texts(css(".comparison h3")) == [ask(inquiry.play, question)]
+    expect tab.texts(css(".real p")) == [narrate(beat.event).text()]
+    expect_drawn(tab, ".real", sights_of(beat))
+    expect_drawn(tab, ".remembered {sprite_of(answer)}", [answer])
+    expect tab.attribute(css(".remembered {sprite_of(answer)}"), "transform")
+      == tab.attribute(css(".real {sprite_of(question.truth)}"), "transform")
+  }
+}
+
+test "the encore lists each prop once, in the place that it has before and after every beat" {
+  set_time_limit(120s)
+  (bill, case_number) = each(tour)
+  inquiry = Inquiry(bill, case_number)
+  tab = meet_constable(bill, case_number)
+  give_answers(tab, inquiry.questions.map(question => question.truth.title()))
+  props = Prop.all.filter(prop => inquiry.play.beats.any(beat => beat.event.prop() == prop))
+  for i, prop in props {
+    expect_drawn(tab, ".ledger li:nth-child({i + 1})", [:prop(prop)])
+  }
+
+  for i, beat in inquiry.play.beats {
+    for (tenths, stage) in [(0, beat.before), (9, beat.after)] {
+      tab.type("Moment in the show", "{i}.{tenths}")
+      expect tab.texts(css(".ledger li"))
+        == props.map(prop => "{prop.title} {whereabouts(stage.place_of(prop))}")
+    }
+
+    expect_drawn(tab, ".encore .theater", sights_of(beat))
+  }
 }

@@ -23,8 +23,8 @@ pub fn start_show(bill: Bill = :matinee, case_number: Int = 7) -> BrowserTab {
   tab
 }
 
-pub fn meet_bystander() -> BrowserTab {
-  tab = start_show()
+pub fn meet_bystander(bill: Bill = :matinee, case_number: Int = 7) -> BrowserTab {
+  tab = start_show(bill, case_number)
   wait(40s)
   tab
 }
@@ -33,8 +33,8 @@ pub fn hear_her_out(tab: BrowserTab) {
   while not tab.is_visible("Face the constable") { tab.click(css(".conversation button")) }
 }
 
-pub fn meet_constable() -> BrowserTab {
-  tab = meet_bystander()
+pub fn meet_constable(bill: Bill = :matinee, case_number: Int = 7) -> BrowserTab {
+  tab = meet_bystander(bill, case_number)
   hear_her_out(tab)
   tab.click("Face the constable")
   tab
