@@ -1,13 +1,13 @@
 // Plays cases of every length, and holds what's on the page to what the rules say of them.
-import test_tabs { BrowserTab, css, wait }
-import ../art/landmarks { everything, expect_drawn }
+import test_tabs { BoundingBox, css, open_tab, wait }
+import ../art/landmarks { everything, expect_drawn, landmark }
 import ../motion/acting { climax }
 import ../motion/frame { outcry }
 import ../rules/bill { Bill }
 import ../rules/event { Event, Role, all_events }
 import ../rules/inquiry { Inquiry }
 import ../rules/play { Beat, Play }
-import ../rules/question { Question }
+import ../rules/question { Question, prompt }
 import ../rules/retelling { Remark, Twist }
 import ../rules/stage { Stage }
 import ../rules/troupe { Detail, Prop }
@@ -178,4 +178,47 @@ test "the encore lists each prop once, in the place that it has before and after
 
     expect_drawn(tab, ".encore .theater", sights_of(beat))
   }
+}
+
+fn has_middle_in(inner: BoundingBox, outer: BoundingBox) -> Bool {
+  outer.x < inner.x + inner.width / 2.0 < outer.x + outer.width
+    and outer.y < inner.y + inner.height / 2.0 < outer.y + outer.height
+}
+
+// The part of a drawing whose middle has to be in sight. For a puppet that's its head. The sausages
+// hang in a curve with nothing in its middle, so for them it's the second link.
+fn heart_of(detail: Detail) -> Text {
+  match detail {
+    :puppet(_) => "{sprite_of(detail)} > g:last-child"
+    :prop(:sausages) => "{sprite_of(detail)} > g:nth-child(2)"
+    else => sprite_of(detail)
+  }
+}
+
+test "in a real browser, whatever could be asked about is in the window and isn't covered" {
+  set_time_limit(120s)
+  stop = each(0..tour.size)
+  (bill, case_number) = tour[stop]
+  (width, height) = [(1280, 800), (360, 740), (740, 360), (1024, 600)][stop]
+  tab = open_tab("/?case={case_number}&show={bill.name}")
+  tab.resize(width, height)
+  tab.set_frame_rate(5)
+  tab.click("Raise the curtain")
+  window = BoundingBox { x: 0.0, y: 0.0, width: F64(width), height: F64(height) }
+  at_each_climax(bill, case_number, beat => {
+    if not beat.is_lit { return }
+    roles = Role.all.filter(role => prompt(beat.event, role) is not none)
+    for detail in details_of(beat.event, roles) {
+      expect has_middle_in(tab.bounding_box(css(".show {landmark(detail)}")), window)
+      tab.hover(css(heart_of(detail)))  // This fails if something else is in front.
+    }
+
+    // A prop that has no part in the gag stays in its holder's hand.
+    for prop in Prop.all.filter(prop => beat.event.prop() != prop) {
+      :hand(holder) = beat.before.place_of(prop) else continue
+      if not beat.before.shows(holder) { continue }
+      hand = tab.bounding_box(css("{sprite_of(:puppet(holder))} > circle:first-of-type"))
+      expect has_middle_in(hand, tab.bounding_box(css(sprite_of(:prop(prop)))))
+    }
+  })
 }
