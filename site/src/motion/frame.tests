@@ -4,7 +4,7 @@ import ./acting { climax }
 import ./pose { shelf_y }
 
 // Whether a point is below the pelmet, between the curtains, and above the shelf and the boxes.
-fn is_in_view(at: Placement) -> Bool { 60.0 < at.x < 940.0 and 80.0 < at.y < shelf_y - 55.0 }
+pub fn is_in_view(at: Placement) -> Bool { 60.0 < at.x < 940.0 and 80.0 < at.y < shelf_y - 55.0 }
 
 test "whatever the constable asks about is drawn in plain view" (bill: Bill, case_number: Int) {
   inquiry = Inquiry(bill, case_number)
