@@ -5,14 +5,14 @@ import ../rules/troupe { Crate, Detail, Hat, Prop, Puppet }
 
 // A CSS selector for a shape that's in this drawing once, and in no other.
 pub table landmark(detail: Detail) -> Str {
-  :puppet(:punch)  => `[fill="#ffcfa3"]`  // His chin.
-  :puppet(:judy)   => `[fill="#ffd9b8"]`  // Her face.
-  :puppet(:clown)  => `[fill="#e5302d"]`  // The red nose.
-  :puppet(:doctor) => `[fill="#f1eef0"]`  // The mustache.
-  :puppet(:ghost)  => `[fill="#b5c8dc"]`  // The hollow eyes.
-  :puppet(:dog)    => `[fill="#dea566"]`  // His face.
+  :puppet(:punch)  => `[fill="#ffcfa3"]`                  // His chin.
+  :puppet(:judy)   => `[fill="#ffd9b8"]`                  // Her face.
+  :puppet(:clown)  => `[fill="#e5302d"]`                  // The red nose.
+  :puppet(:doctor) => `[fill="#f1eef0"]`                  // The mustache.
+  :puppet(:ghost)  => `[fill="#b5c8dc"]`                  // The hollow eyes.
+  :puppet(:dog)    => `[fill="#dea566"]`                  // His face.
   :prop(:sausages) => `g:first-child > [fill="#d9604c"]`  // The first link.
-  :prop(:pan)      => `[fill="#f7b21e"]`  // The egg's yolk.
+  :prop(:pan)      => `[fill="#f7b21e"]`                  // The egg's yolk.
   :prop(:fish)     => `[fill="#62c6d4"]`
   :prop(:umbrella) => `[fill="#9a5fd0"]`
   :prop(:trumpet)  => `[fill="#b9831a"]`  // The bell.
@@ -21,10 +21,10 @@ pub table landmark(detail: Detail) -> Str {
   :prop(:lollipop) => `[fill="#f563a3"]`
   :prop(:boot)     => `[fill="#7d5236"]`
   :crate(:striped) => `rect[fill="#d8322f"] + g > rect[fill="#fffaf0"]:first-child`  // On red.
-  :crate(:starry)  => `rect[fill="#2f62c4"] + g > path:first-child`  // On blue.
-  :crate(:spotted) => `rect[fill="#f7c531"] + g > circle:first-child`  // On yellow.
-  :hat(:crown)     => `[fill="#f7c531"] + circle[r="5"]`  // A jewel.
-  :hat(:chef)      => `rect[fill="white"]`  // The band.
+  :crate(:starry)  => `rect[fill="#2f62c4"] + g > path:first-child`                  // On blue.
+  :crate(:spotted) => `rect[fill="#f7c531"] + g > circle:first-child`                // On yellow.
+  :hat(:crown)     => `[fill="#f7c531"] + circle[r="5"]`                             // A jewel.
+  :hat(:chef)      => `rect[fill="white"]`                                           // The band.
   :hat(:pirate)    => `[fill="#2f2838"]`
   :hat(:fez)       => `[fill="#c4213a"]`
 }
