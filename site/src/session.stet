@@ -4,10 +4,8 @@ import storage
 import ./sound
 import ./rules/bill { Bill }
 import ./rules/casebook { Casebook }
-import ./rules/inquiry { Inquiry }
+import ./rules/inquiry { Inquiry, last_case_number }
 import ./rules/verdict { Answer, examine }
-
-const last_case_number = 99_999
 
 pub type Phase = playbill | show | gossip | interview | report
 

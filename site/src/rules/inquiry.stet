@@ -8,6 +8,8 @@ import ./retelling { Remark, is_sound, mislead }
 import ./stage { Stage }
 import ./troupe { Prop }
 
+pub const last_case_number = 99_999
+
 // What the bystander did with a detail that the constable asks about.
 pub type Treatment = changed | repeated | left_out
 
