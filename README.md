@@ -11,31 +11,42 @@ Your results are kept in the browser, and only your first try at a case counts t
 
 The page is HTML and SVG, and is written in Stet, whose pages are experimental. It needs Node 22.15 or later to run, and some of its tests need Chromium.
 
-    stet run --watch    # serves it at http://127.0.0.1:8080
-    stet prove          # proves the claims
-    stet test           # runs the tests
-    stet release        # writes the site to site/dist
+    stet run --watch       # serves it at http://127.0.0.1:8080
+    stet prove             # proves the claims
+    stet test --scripts    # runs the tests, and generates every case
+    stet release           # writes the site to site/dist
 
 ## The rules that it keeps
 
-The proofs are about the code in site/src/rules, and cover calls that return. None covers what's drawn, or how a sentence is worded.
+The proofs cover calls that return, and all but one are about the code in site/src/rules. None covers what's drawn, or how a sentence is worded. They take the meaning of each event from rules/directions.stet, which says who does what and where each prop goes, and calls none of the code that works those out.
 
 **Every prop has exactly one holder or location at each step.** The stage maps each prop to a place, so it has no way to record two places, or none.
 
-- *Proved:* A prop moves only from where it really is, and no other prop moves with it. Nothing moves between steps. A prop that has come on never goes back to the wings. No hand or box has two props, and no prop is held by a puppet who hasn't come on.
-- *Only tested:* Each kind of event moves its prop in the right direction, and a prop that's in view is drawn once.
+- *Proved:* Every prop starts in the wings. Each kind of event moves its prop the right way, from where it really is, and no other prop moves with it. Nothing moves between steps. A prop that has come on never goes back to the wings. No hand or box has two props, and no prop is held by a puppet who hasn't come on.
+- *Only tested:* A prop that's in view is drawn once, as itself, and in its holder's hand. The lights-on replay lists each prop in its place.
 
 **The constable asks only about events that were visible on stage.** Every show has a blackout in which a prop changes hands, so there's always something that he mustn't ask about.
 
-- *Proved:* Every question is about a moment when the lights were on. Its true answer is what happened then, and is among the choices. If that's a puppet, the puppet was in view as the moment began or as it ended, and if it's a prop, it had come on.
-- *Only tested:* The code that reads who did what out of an event, which the proofs take on trust. The true answer is drawn in the open part of the stage, and a blackout draws none of the action. A question's words fit just one moment.
+- *Proved:* Every question is about a moment when the lights were on, and no two are about the same one. Its true answer is whoever or whatever played that part, and is among the choices. If that's a puppet, the puppet was in view as the moment began or as it ended, and if it's a prop, a puppet who was in view held it then.
+- *Proved, by Stet's experimental model of a page:* The page asks to go on to Mrs. Prattle only after an animation has returned, so a button can't skip to her. That the animation is the whole show is only tested.
+- *Only tested:* Every moment gets its full time with the curtains open, at all three speeds, and none is skipped on a slow machine. Each gag is acted by the right puppets. The true answer is drawn as itself, in the open part of the stage, and isn't covered or outside the window. A blackout draws none of the action. A question's words ask for the part that's judged, and fit just one moment. A line-up's pictures match their labels.
 
 **An error counts as planted only when it matches a false detail in the retelling.** It has to match in the same role and at the same moment. If she says that the Ghost stole the sausages, and you say that the Ghost threw the fish, that's a lapse.
 
-- *Proved:* An answer is judged planted exactly when it matches a detail that she changed, and every detail that she changes is false. An answer is judged right exactly when it's what happened. The totals count each answer once, under its own verdict.
-- *Only tested:* Her sentences really say those details, and the report shows the verdicts and totals that were worked out.
+- *Proved:* An answer is judged planted exactly when it matches a detail that she changed. Every detail that she changes is false, is asked about, and is in that question's line-up. She tells of no moment twice, so the remark that's looked up for the replay is the one that planted the error. A detail is counted as changed or left out exactly when it was. An answer is judged right exactly when it's what happened. The totals count each answer once, under its own verdict.
+- *Only tested:* Her sentences say those false details and no others, and all of them are shown. The report shows the verdicts and totals that were worked out, beside the right moments.
 
-These are also only tested: that every case can be generated, with its full number of questions and false details; the record across cases; and the controls. The page has been tried only in Chromium. A test plays a case with the sound on, but nobody has listened to it, or tried the page with a screen reader.
+It's also proved that adding a first try to your record counts each answer once, and that adding a second changes nothing. Saving the record and showing it are only tested, as are the controls.
+
+*Checked at run time:* The generator panics if a plot gets stuck, or if Mrs. Prattle has no believable lie. No proof says that a case has any questions or a blackout. Instead, test/every_case.stet generates all 299,997 cases, and checks that each has its blackout, its questions and its false details.
+
+### How far the tests go
+
+- **Words.** rules/wording.tests has every sentence and every question's answer written out by hand, so a change of wording has to be made there too. It also tries every name in every sentence, against a few rules of grammar. Whether a new sentence means what it should is for a reader to judge.
+- **Acting.** motion/rehearsal.tests acts every gag from every starting position.
+- **Pictures.** screens/tour.tests plays four cases, which between them have every gag, puppet, prop, box and hat. It knows a drawing by one telltale shape, listed in art/landmarks.tests, so it can't say that the fish looks like a fish. It looks for anything in the way only at each gag's climax, at the middle of each drawing, and in one size of window for each case.
+
+The page has been tried only in Chromium. A test plays a case with the sound on, but nobody has listened to it, or tried the page with a screen reader.
 
 ## The code
 
