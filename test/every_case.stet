@@ -4,7 +4,7 @@ import ../site/src/rules/bill { Bill }
 import ../site/src/rules/inquiry { Inquiry, Treatment, last_case_number }
 
 fn is_complete(inquiry: Inquiry, bill: Bill) -> Bool {
-  inquiry.play.beats.any(beat => not beat.is_lit)
+  inquiry.play.beats.any(beat => not beat.is_lit and beat.event.transfer() is not none)
     and inquiry.play.stage().place_of(:sausages) == :crocodile
     and Treatment.all.all(treatment => {
       inquiry.questions.count(asked => inquiry.treatment_of(asked) == treatment) == bill.group_size
