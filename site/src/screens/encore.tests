@@ -36,3 +36,10 @@ test "the encore stops at the end, and Play then starts it from the top" {
   wait(1s)
   expect tab.texts(css(".caption")) == ["Judy popped up and took a bow."]
 }
+
+test "a fish that the Doctor is waving isn't listed as in the wings" {
+  tab = finish_case(the_truth)
+  tab.type("Moment in the show", "1.4")
+  expect tab.count(css(".encore .busy [data-prop=fish]")) == 1
+  expect tab.texts(css(".ledger li"))[1] == "Fish held by the Doctor"
+}
