@@ -2,9 +2,10 @@
 import test_tabs { BoundingBox, css, open_tab, wait }
 import ../art/landmarks { everything, expect_drawn, landmark }
 import ../motion/acting { climax }
-import ../motion/frame { outcry }
+import ../motion/frame { Frame, outcry, with_lights_on }
+import ../motion/pose { Placement, crate_x, crate_y, shelf_y }
 import ../rules/bill { Bill }
-import ../rules/event { Event, Role, all_events }
+import ../rules/event { Event, Place, Role, Transfer, all_events }
 import ../rules/inquiry { Inquiry }
 import ../rules/play { Beat, Play }
 import ../rules/question { Question, prompt }
@@ -177,6 +178,49 @@ test "the encore lists each prop once, in the place that it has before and after
     }
 
     expect_drawn(tab, ".encore .theater", sights_of(beat))
+  }
+}
+
+// Returns none if the place isn't drawn.
+fn distance_to(place: Place, from: Placement, frame: Frame) -> F64? {
+  spot = match place {
+    :wings => return none
+    :hand(holder) => (try frame.puppets.first_where(it => it.puppet == holder)).pose.grip()
+    :inside(crate) => Placement { x: crate_x(crate), y: crate_y }
+    :crocodile => (try frame.crocodile).pose.grip()
+  }
+
+  (spot.x - from.x).abs() + (spot.y - from.y).abs()
+}
+
+// Where someone who looks at the picture would say that a moving prop is. Returns none if they
+// couldn't tell, because it's about halfway there, or has yet to rise above the shelf.
+fn apparent_place(move: Transfer, frame: Frame) -> Place? {
+  at = frame.props.first_where(it => it.prop == move.prop)?.at else panic("the prop isn't drawn")
+  if move.from == :wings {
+    return if at.y < shelf_y { move.to } else { none }
+  }
+
+  behind = distance_to(move.from, at, frame) else panic("its old place isn't drawn")
+  ahead = distance_to(move.to, at, frame) else panic("its new place isn't drawn")
+  if 2.0 * behind < ahead { move.from } else if 2.0 * ahead < behind { move.to } else { none }
+}
+
+test "at every stop of the encore's slider, a moving prop is listed where it's drawn" {
+  set_time_limit(120s)
+  (bill, case_number) = each(tour)
+  inquiry = Inquiry(bill, case_number)
+  tab = meet_constable(bill, case_number)
+  give_answers(tab, inquiry.questions.map(question => question.truth.title()))
+  for i, beat in inquiry.play.beats {
+    move = beat.event.transfer() else continue
+    for tenths in 0..10 {
+      frame = with_lights_on(inquiry.play, i, F64(tenths) / 10.0)
+      place = apparent_place(move, frame) else continue
+      tab.type("Moment in the show", "{i}.{tenths}")
+      expect tab.texts(css(".ledger li", showing: move.prop.title))
+        == ["{move.prop.title} {whereabouts(place)}"]
+    }
   }
 }
 
