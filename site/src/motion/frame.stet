@@ -1,6 +1,7 @@
 // Everything that's on the stage at one instant of a play, ready to draw.
 import ../rules/event { Event, Place }
 import ../rules/play { Beat, Play }
+import ../rules/stage { Stage }
 import ../rules/troupe { Crate, Hat, Prop, Puppet }
 import ./acting { Acting, act }
 import ./pose { Placement, Pose, crate_x, crate_y, home, stage_width }
@@ -58,7 +59,7 @@ pub fn as_seen(play: Play, index: Int, t: F64) -> Frame {
 pub fn with_lights_on(play: Play, index: Int, t: F64) -> Frame {
   beat = play.beats[index]
   event = beat.event
-  acting = act(event, home_of(play, event.actor()), home_of(play, event.target()), t)
+  acting = act_from_home(play, event, t)
   puppets = play.cast.filter_map(puppet => place_puppet(play, beat, acting, puppet))
   Frame {
     props: Prop.all.filter_map(prop => place_prop(beat, acting, puppets, prop)),
@@ -71,6 +72,17 @@ pub fn with_lights_on(play: Play, index: Int, t: F64) -> Frame {
     },
     shout: place_shout(event, acting),
   }
+}
+
+// The stage that has each prop where it's drawn at this instant. A prop that's on its way counts
+// as being at the nearer end.
+pub fn stage_at(play: Play, index: Int, t: F64) -> Stage {
+  beat = play.beats[index]
+  if act_from_home(play, beat.event, t).carried > 0.5 { beat.after } else { beat.before }
+}
+
+fn act_from_home(play: Play, event: Event, t: F64) -> Acting {
+  act(event, home_of(play, event.actor()), home_of(play, event.target()), t)
 }
 
 // A role that nobody plays gets a pose far off the stage, where it's in nobody's way.

@@ -4,7 +4,7 @@ import ../art/likeness { Likeness }
 import ../art/theater { Theater }
 import ../frames { each_frame }
 import ../motion/acting { climax }
-import ../motion/frame { with_lights_on }
+import ../motion/frame { stage_at, with_lights_on }
 import ../motion/timing { split_clock }
 import ../rules/play { Play }
 import ../rules/troupe { Prop }
@@ -20,7 +20,7 @@ pub view Encore(play: Play) {
   live length = F64(play.beats.size)
   live instant = split_clock(@clock, play.beats.size)
   live beat = play.beats[@instant.beat]
-  live stage = if @instant.t < 0.5 { @beat.before } else { @beat.after }
+  live stage = stage_at(play, @instant.beat, @instant.t)
   live props = Prop.all.filter(prop => play.stage().place_of(prop) != :wings)
 
   task perform {
