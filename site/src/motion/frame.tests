@@ -62,3 +62,10 @@ test "each beat starts and ends with every prop drawn in its holder's hand" (
     }
   }
 }
+
+test "nobody's face gives away the chase that's run in the dark at the gala of case 12" {
+  play = Inquiry(:gala, 12).play
+  expect play.beats[8].event == :chase(:ghost, :judy) and not play.beats[8].is_lit
+  expect as_seen(play, 8, 0.02).puppets.map(it => it.pose.mood)
+    == [:cheery, :cheery, :cheery, :cheery]
+}
