@@ -6,7 +6,7 @@ import ../rules/troupe { Crate, Prop, Puppet }
 import ./acting { climax }
 import ./evidence { with_ring }
 import ./frame { Frame, as_seen, is_in_view }
-import ./pose { Placement, Pose, shelf_y }
+import ./pose { Placement, Pose, home, shelf_y }
 
 const cast: List<Puppet> = [:punch, :judy, :clown, :doctor]
 
@@ -141,6 +141,32 @@ test "as the lights fade and come back, they show no part of a gag that's played
       } else {
         expect Frame { ..frame, darkness: 0.0 } == (if step < 3 { start } else { end })
       }
+    }
+  }
+}
+
+test "on each side of a blackout, everyone stands at rest, whatever the gag" {
+  for event in gags() {
+    play = rehearse(event, is_lit: false)
+    beat = play.beats[play.beats.size - 1]
+    for (t, stage) in [(0.0, beat.before), (1.0, beat.after)] {
+      frame = last_beat_at(play, t)
+      expect frame.puppets.map(it => it.puppet) == cast.filter(puppet => stage.shows(puppet))
+      for i, puppet in cast {
+        if stage.shows(puppet) { expect pose_of(frame, puppet) == home(i) }
+      }
+
+      for prop in Prop.all {
+        if stage.place_of(prop) is :hand(holder) and stage.shows(holder) {
+          expect holds(frame, holder, prop)
+        } else {
+          expect frame.props.all(it => it.prop != prop)
+        }
+      }
+
+      expect frame.puppets.all(it => not it.is_busy) and frame.props.all(it => not it.is_busy)
+      expect frame.crates.map(it => (it.crate, it.lid)) == Crate.all.map(crate => (crate, 0.0))
+      expect frame.crocodile is none and frame.shout is none
     }
   }
 }
