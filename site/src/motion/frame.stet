@@ -50,10 +50,24 @@ pub table outcry(event: Event) -> (Str, F64) {
 // What the audience sees. In a blackout the action waits for the lights to go out, and then nothing
 // is drawn, so that turning up the screen's brightness won't help.
 pub fn as_seen(play: Play, index: Int, t: F64) -> Frame {
-  if play.beats[index].is_lit { return with_lights_on(play, index, t) }
+  beat = play.beats[index]
+  if beat.is_lit { return with_lights_on(play, index, t) }
   darkness = hold(t, 0.0, 1.0)
   if darkness == 1.0 { return Frame { darkness } }
-  Frame { ..with_lights_on(play, index, t.round()), darkness }
+  Frame { ..at_rest(play, if t < 0.5 { beat.before } else { beat.after }), darkness }
+}
+
+// The stage between two gags.
+fn at_rest(play: Play, stage: Stage) -> Frame {
+  puppets = play.cast
+    .filter(puppet => stage.shows(puppet))
+    .map(puppet => PuppetSprite { puppet, pose: home_of(play, puppet), is_busy: false })
+  props = Prop.all.filter_map(prop => {
+    holder = try puppets.first_where(sprite => stage.place_of(prop) == :hand(sprite.puppet))
+    PropSprite { prop, at: holder.pose.grip(), is_busy: false }
+  })
+
+  Frame { puppets, props, crates: Crate.all.map(crate => CrateSprite { crate, x: crate_x(crate) }) }
 }
 
 pub fn with_lights_on(play: Play, index: Int, t: F64) -> Frame {

@@ -42,7 +42,8 @@ test "a blackout shows nothing of what happens in it" {
   play = Inquiry(:matinee, 1).play
   dark = play.beats.find_where(beat => not beat.is_lit) else panic("every play has a blackout")
   for t in [0.1, 0.3, climax, 0.9] { expect as_seen(play, dark, t) == Frame { darkness: 1.0 } }
-  expect as_seen(play, dark, 0.09).puppets == with_lights_on(play, dark, 0.0).puppets
+  expect as_seen(play, dark, 0.09).puppets.map(it => (it.puppet, it.pose.grip()))
+    == with_lights_on(play, dark, 0.0).puppets.map(it => (it.puppet, it.pose.grip()))
 }
 
 test "each beat starts and ends with every prop drawn in its holder's hand" (
