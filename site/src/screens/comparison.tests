@@ -1,15 +1,18 @@
 import test_tabs { BrowserTab, css, wait }
 import ../motion/pose { Pose }
+import ../rules/bill { Bill }
+import ../rules/event { Event, Role, all_events }
 import ../rules/inquiry { Inquiry }
+import ../rules/question { prompt }
 import ../rules/troupe { Prop, Puppet }
 import ./visits { give_answers, meet_constable }
 
 with test_tabs
 
-// Answers a matinée truly, and watches the replay of one answer to its end.
-fn watch_replay(case_number: Int, question: Int) -> BrowserTab {
-  tab = meet_constable(:matinee, case_number)
-  give_answers(tab, Inquiry(:matinee, case_number).questions.map(it => it.truth.title()))
+// Answers a case truly, and watches the replay of one answer to its end.
+fn watch_replay(bill: Bill, case_number: Int, question: Int) -> BrowserTab {
+  tab = meet_constable(bill, case_number)
+  give_answers(tab, Inquiry(bill, case_number).questions.map(it => it.truth.title()))
   tab.click("{question + 1}. Right")
   wait(10s)
   expect tab.count(css(".ring")) == 2
@@ -36,8 +39,41 @@ fn is_drawn_holding(tab: BrowserTab, puppet: Puppet, prop: Prop) -> Bool {
 }
 
 test "the replay of who caught the carrot shows the catch" {
-  tab = watch_replay(10, question: 0)
+  tab = watch_replay(:matinee, 10, question: 0)
   expect tab.texts(css(".comparison h3"))
     == ["An object was thrown across the stage. Who caught it?"]
   expect is_drawn_holding(tab, :ghost, :carrot)
+}
+
+// If whoever plays this role gets a prop in the event, returns the two of them.
+fn receipt(event: Event, role: Role) -> (Puppet, Prop)? {
+  move = try event.transfer()
+  :hand(receiver) = move.to else return none
+  if event.detail(role) == :puppet(receiver) { (receiver, move.prop) } else { none }
+}
+
+test "the replay of any question about who got a prop ends with the prop in their hand" {
+  set_time_limit(120s)
+  var unwatched = Set<Text>()
+  for event in all_events() {
+    for role in Role.all.filter(role => receipt(event, role) is not none) {
+      if prompt(event, role) is some(words) { unwatched.add(words) }
+    }
+  }
+
+  expect unwatched.size == 5
+  for case_number in 1..=50 {
+    inquiry = Inquiry(:evening, case_number)
+    for i, question in inquiry.questions {
+      event = inquiry.play.beats[question.beat].event
+      (receiver, prop) = receipt(event, question.role) else continue
+      words = prompt(event, question.role) else panic("a question has words")
+      if not unwatched.swap_remove(words) { continue }
+      tab = watch_replay(:evening, case_number, question: i)
+      expect is_drawn_holding(tab, receiver, prop)
+      tab.close()
+    }
+  }
+
+  expect unwatched.is_empty()
 }
