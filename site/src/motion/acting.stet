@@ -7,6 +7,10 @@ import ./timing { arc, ease, hold, mix, slide, wobble }
 // The time at which every gag is easiest to recognize in a still picture.
 pub const climax = 0.6
 
+// The times at which a present, and a thrown prop, reach their new holder.
+pub const handover_time = 0.7
+pub const catch_time = 0.8
+
 // One instant of a gag. In the last gag, the actor is the crocodile.
 pub data Acting {
   t: F64,
@@ -96,7 +100,7 @@ fn Acting.give(edit self) {
   @actor.lean = 20.0 * hold(@t, 0.28, 0.8, fade: 0.15)
   @actor.reach(82.0, -125.0, 0.0, hold(@t, 0.28, 0.8))
   @target.reach(105.0, -92.0, 10.0, hold(@t, 0.42, 0.85))
-  @carried = ease(@t, 0.56, 0.7)
+  @carried = ease(@t, 0.56, handover_time)
   if @t > 0.5 { @target.mood = :smitten }
 }
 
@@ -108,9 +112,9 @@ fn Acting.toss(edit self) {
   @actor.reach(90.0, -180.0, 30.0, hold(@t, 0.28, 0.8))
   @actor.lean = 10.0 * hold(@t, 0.28, 0.8) - 14.0 * hold(@t, 0.1, 0.38)
   @target.reach(80.0, -160.0, 10.0, hold(@t, 0.45, 0.98))
-  @carried = slide(@t, 0.34, 0.8)
+  @carried = slide(@t, 0.34, catch_time)
   @is_thrown = true
-  if 0.34 < @t < 0.8 { @target.mood = :shocked }
+  if 0.34 < @t < catch_time { @target.mood = :shocked }
 }
 
 fn Acting.tug(edit self) {

@@ -1,7 +1,16 @@
 // Turns a frame into evidence, by ringing a detail, or by restaging it as someone remembers it.
+import ../rules/event { Event, Role }
 import ../rules/troupe { Detail }
+import ./acting { catch_time, climax, handover_time }
 import ./frame { Frame }
 import ./pose { Placement, Pose, crate_y }
+
+// When a replay stops. That's the gag's climax, unless the answer has yet to happen then.
+pub table freeze_time(event: Event, role: Role) -> F64 {
+  :give(_, _, _) | :target => handover_time
+  :toss(_, _, _) | :target => catch_time
+  _              | _       => climax
+}
 
 pub fn with_ring(take frame: Frame, detail: Detail) -> Frame {
   frame.ring = locate(frame, detail)

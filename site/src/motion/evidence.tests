@@ -1,6 +1,5 @@
 import ../rules/bill { Bill }
 import ../rules/inquiry { Inquiry }
-import ./acting { climax }
 import ./frame { as_seen }
 
 test "any answer can be restaged, and lands just where the truth was" (
@@ -9,7 +8,8 @@ test "any answer can be restaged, and lands just where the truth was" (
 ) {
   inquiry = Inquiry(bill, case_number)
   for question in inquiry.questions {
-    real = as_seen(inquiry.play, question.beat, climax)
+    t = freeze_time(inquiry.play.beats[question.beat].event, question.role)
+    real = as_seen(inquiry.play, question.beat, t)
     expect locate(real, question.truth) is not none
     for choice in question.choices {
       remembered = restage(real, question.truth, choice)

@@ -2,8 +2,7 @@
 import icons { Icon }
 import ../art/theater { Theater }
 import ../frames { each_frame }
-import ../motion/acting { climax }
-import ../motion/evidence { restage, with_ring }
+import ../motion/evidence { freeze_time, restage, with_ring }
 import ../motion/frame { Frame, as_seen }
 import ../rules/event { Role }
 import ../rules/inquiry { Treatment }
@@ -29,18 +28,20 @@ table explanation(verdict: Verdict, source: Source, treatment: Treatment) -> Str
 }
 
 pub view Comparison(finding: Finding) {
-  var t = if Window.matches_media("(prefers-reduced-motion: reduce)") { climax } else { 0.0 }
+  var clock = if Window.matches_media("(prefers-reduced-motion: reduce)") { 1.0 } else { 0.0 }
 
   live play = session.inquiry.play
   live question = finding.question
   live answer = finding.answer
-  live real = as_seen(@play, @question.beat, @t)
+  live end = freeze_time(@play.beats[@question.beat].event, @question.role)
+  live is_frozen = @clock >= @end
+  live real = as_seen(@play, @question.beat, min(@clock, @end))
 
-  task play_to_climax {
-    run while @t < climax
+  task play_to_end {
+    run while not @is_frozen
 
     await each_frame(seconds => {
-      @t = min(@t + seconds / beat_seconds, climax)
+      @clock += seconds / beat_seconds
       true
     })
   }
@@ -48,18 +49,13 @@ pub view Comparison(finding: Finding) {
   <article class="comparison {finding.verdict.name}">
     <header>
       <h3>{ask(@play, @question)}</h3>
-      <button class="small" on.click={@t = 0.0}>
+      <button class="small" on.click={@clock = 0.0}>
         <Icon name={icons.rotate_ccw}/>"Play it again"
       </button>
     </header>
     <div class="pair">
       <figure class="real">
-        <Clip
-          frame={@real}
-          detail={@question.truth}
-          is_frozen={@t == climax}
-          label="What happened"
-        />
+        <Clip frame={@real} detail={@question.truth} is_frozen={@is_frozen} label="What happened"/>
         <figcaption>
           <b>"What happened"</b>
           <p>
@@ -71,7 +67,7 @@ pub view Comparison(finding: Finding) {
         <Clip
           frame={restage(@real, @question.truth, @answer.choice)}
           detail={@answer.choice}
-          is_frozen={@t == climax}
+          is_frozen={@is_frozen}
           label="Your answer, acted out"
         />
         <figcaption>

@@ -77,3 +77,11 @@ test "the replay of any question about who got a prop ends with the prop in thei
 
   expect unwatched.is_empty()
 }
+
+test "someone who wants less motion gets the catch as a still picture, at once" {
+  set_time_limit(120s)
+  tab = meet_constable(:matinee, 10)
+  tab.set_reduced_motion(true)
+  give_answers(tab, Inquiry(:matinee, 10).questions.map(it => it.truth.title()))
+  expect tab.count(css(".ring")) == 2 and is_drawn_holding(tab, :ghost, :carrot)
+}
