@@ -1,4 +1,4 @@
-import test_tabs { css }
+import test_tabs { css, wait }
 import ./visits { hear_her_out, meet_bystander }
 
 with test_tabs
@@ -22,4 +22,19 @@ test "a double click skips nothing that she says" {
   tab = meet_bystander()
   tab.double_click("Go on…")
   expect tab.has_text(css(".log"), "First up pops Judy")
+}
+
+test "on a phone, a double click doesn't scroll her false account of the theft out of sight" {
+  set_time_limit(120s)
+  tab = meet_bystander()
+  tab.resize(375, 553)
+  for reply in ["Go on…", "You don’t say!"] {
+    tab.click(reply)
+    wait(1s)
+  }
+
+  tab.double_click("And then?")
+  wait(1s)
+  theft = tab.bounding_box(css(".speech", showing: "the Doctor creeps up"))
+  expect theft.y >= tab.bounding_box(css(".log")).y
 }
