@@ -38,3 +38,29 @@ test "on a phone, a double click doesn't scroll her false account of the theft o
   theft = tab.bounding_box(css(".speech", showing: "the Doctor creeps up"))
   expect theft.y >= tab.bounding_box(css(".log")).y
 }
+
+// The top 32 pixels of the conversation fade out, and a speech's words start 16 below its top.
+const unreadable_height = 16.0
+
+test "however a reply is pressed twice, each speech in turn can be read from its start" {
+  set_time_limit(120s)
+  (press, width, height) = each(("click", 1280, 800), ("tap", 320, 480), ("enter", 667, 320))
+
+  // This case has one of her longest speeches.
+  tab = meet_bystander(:matinee, 171)
+  tab.resize(width, height)
+  reply = css(".conversation button")
+  for speech in speeches_for(Inquiry(:matinee, 171))[1..] {
+    match press {
+      "click" => tab.double_click(reply)
+      "tap" => for _ in 0..2 { tab.tap(reply) }
+      else => for _ in 0..2 { tab.press(press) }
+    }
+
+    wait(1s)
+    expect tab.texts(css(".speech:last-child")) == [speech]
+    top = tab.bounding_box(css(".speech:last-child")).y
+    expect top >= tab.bounding_box(css(".log")).y + unreadable_height
+    expect 0.0 <= top < F64(height) - 50.0
+  }
+}
