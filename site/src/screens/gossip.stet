@@ -1,5 +1,4 @@
-// The bystander's retelling. It stays on the screen as a conversation, so that a double click can't
-// skip something that the player will be held to have heard.
+// The bystander's retelling. It stays on the screen as a conversation.
 import ../art/townsfolk { Bystander }
 import ../rules/inquiry { Inquiry }
 import ../rules/wording { gossip }
@@ -36,10 +35,15 @@ pub view Gossip() {
     sound.speak(@speeches[@latest])
   }
 
-  fn reply() {
+  // This takes a moment, so that a double click can't skip something that the player will be held
+  // to have heard.
+  action reply() {
+    skip if running
+
     if @has_finished { return session.go_to(:interview) }
     @latest += 1
     Window.scroll_into_view("speech-{@latest}")
+    await sleep(500ms)
   }
 
   <section class="encounter" aria-label="A bystander’s account">

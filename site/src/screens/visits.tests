@@ -30,7 +30,10 @@ pub fn meet_bystander(bill: Bill = :matinee, case_number: Int = 7) -> BrowserTab
 }
 
 pub fn hear_her_out(tab: BrowserTab) {
-  while not tab.is_visible("Face the constable") { tab.click(css(".conversation button")) }
+  while not tab.is_visible("Face the constable") {
+    tab.click(css(".conversation button"))
+    wait(1s)
+  }
 }
 
 pub fn meet_constable(bill: Bill = :matinee, case_number: Int = 7) -> BrowserTab {
