@@ -85,3 +85,12 @@ test "a right answer is explained by its source, and by what the bystander did" 
     expect tab.texts(css(".ruling")) == [ruling]
   }
 }
+
+test "a lapse about a moment that she left out isn't compared with her version of it" {
+  tab = finish_case(a_muddle)
+  tab.click("1. Lapse")
+  expect tab.texts(css(".hearsay p")) == ["Nothing. She left this moment out."]
+  expect not tab.has_text(css(".ruling"), "her version")
+  tab.click("2. Lapse")
+  expect tab.has_text(css(".ruling"), "her version")
+}
