@@ -85,3 +85,18 @@ test "someone who wants less motion gets the catch as a still picture, at once" 
   give_answers(tab, Inquiry(:matinee, 10).questions.map(it => it.truth.title()))
   expect tab.count(css(".ring")) == 2 and is_drawn_holding(tab, :ghost, :carrot)
 }
+
+// Whether a ruling takes it that she gave an account of the moment.
+fn cites_her(ruling: Str) -> Bool {
+  ["her version", "her word", "She told", "She made", "so was she", "You did hear"].any(
+    words => ruling.contains(words)
+  )
+}
+
+test "a ruling cites her account of a moment exactly when she gave one" {
+  (verdict, source, treatment) = (each(Verdict.all), each(Source.all), each(Treatment.all))
+
+  // `examine` proves that only a changed detail can be planted.
+  if verdict == :planted and treatment != :changed { return }
+  expect cites_her(explanation(verdict, source, treatment)) == (treatment != :left_out)
+}
