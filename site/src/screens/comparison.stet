@@ -17,6 +17,8 @@ const beat_seconds = 3.4
 table explanation(verdict: Verdict, source: Source, treatment: Treatment) -> Str {
   :planted | :seen  | _         => "A planted memory. She made that up, and you say you saw it with your own eyes."
   :planted | :heard | _         => "A planted memory. You took her word for it, though you knew it was hearsay."
+  :lapse   | :seen  | :left_out => "An ordinary lapse. That isn’t what happened, and she skipped this moment."
+  :lapse   | :heard | :left_out => "An ordinary lapse. You put it down to hearsay, but she skipped this moment."
   :lapse   | :seen  | _         => "An ordinary lapse. That isn’t what happened, and it isn’t her version either."
   :lapse   | :heard | _         => "An ordinary lapse. You put it down to hearsay, but that isn’t her version."
   :correct | :seen  | :changed  => "Right. She told you otherwise, and you trusted your own eyes."
