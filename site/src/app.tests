@@ -18,6 +18,12 @@ test "a damaged link gives an ordinary case" {
   expect tab.count(css(".cast li")) == 4
 }
 
+test "a reload doesn't show a friend the same farce again, once they've read a question" {
+  tab = meet_constable()
+  tab.reload()
+  expect tab.texts(css(".case-number")) != ["Case no. 7"]
+}
+
 test "sound is off until it's asked for, and then stays on" {
   tab = open_tab("/")
   expect tab.attribute("Sound", "aria-pressed") == "false"
