@@ -1,6 +1,6 @@
 import test_tabs { css, open_tab, wait }
 import ./screens/visits {
-  a_muddle, finish_case, give_answers, hear_her_out, meet_constable, start_show,
+  a_muddle, finish_case, give_answers, hear_her_out, meet_bystander, meet_constable, start_show,
 }
 
 with test_tabs
@@ -22,6 +22,27 @@ test "a reload doesn't show a friend the same farce again, once they've read a q
   tab = meet_constable()
   tab.reload()
   expect tab.texts(css(".case-number")) != ["Case no. 7"]
+}
+
+test "once the curtain has risen, a reload or starting over gives a fresh case, at every step" {
+  set_time_limit(120s)
+  step = each("Watch", "Listen", "Testify", "Replay")
+  tab = match step {
+    "Watch" => start_show()
+    "Listen" => meet_bystander()
+    "Testify" => meet_constable()
+    else => finish_case(a_muddle)
+  }
+
+  expect tab.texts(css(".case-number, [aria-current=step]")) == ["Case no. 7", step]
+  if each(true, false) { tab.reload() } else { tab.click("Start over") }
+  expect tab.is_visible("Raise the curtain") and tab.texts(css(".case-number")) != ["Case no. 7"]
+}
+
+test "until the curtain rises, a reload keeps the case that a link chose" {
+  tab = open_tab("/?case=7&show=gala")
+  tab.reload()
+  expect tab.is_visible("Case no. 7") and tab.is_checked("Gala night")
 }
 
 test "sound is off until it's asked for, and then stays on" {
