@@ -35,6 +35,13 @@ pub fn go_to(next: Phase) {
   Window.scroll("html", 0, 0)
 }
 
+pub fn raise_curtain() {
+  // If a link stayed in the address, a reload would show the same farce again.
+  router.replace("?")
+  sound.ring_up_curtain()
+  go_to(:show)
+}
+
 pub fn testify(answer: Answer) {
   @answers.push(answer)
   if @answers.size == @inquiry.questions.size { close_case() }
@@ -50,6 +57,5 @@ fn close_case() {
 pub fn open_new_case() {
   @case_number = random_case()
   @answers = []
-  router.replace("?")
   go_to(:playbill)
 }

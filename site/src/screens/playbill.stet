@@ -3,12 +3,6 @@ import ../art/theater { Theater }
 import ../motion/poster { poster }
 import ../rules/bill { Bill }
 import ../session
-import ../sound
-
-fn raise_curtain() {
-  sound.ring_up_curtain()
-  session.go_to(:show)
-}
 
 pub view Playbill() {
   live cast = session.inquiry.play.cast
@@ -33,7 +27,7 @@ pub view Playbill() {
       <fieldset aria-label="Choose a show">
         for bill in Bill.all { <Ticket bill={bill}/> }
       </fieldset>
-      <button class="primary big" autofocus on.click={raise_curtain()}>"Raise the curtain"</button>
+      <button class="primary big" autofocus on.click={session.raise_curtain()}>"Raise the curtain"</button>
     </div>
     <p class="hint">
       "Watch a very short farce. Hear a bystander retell it. Then tell the constable what you saw."
