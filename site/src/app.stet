@@ -2,16 +2,17 @@
 import icons { Icon }
 import widgets/toasts
 import ./frames { each_frame }
+import ./rules/progress { Phase, Progress }
 import ./screens/gossip { Gossip }
 import ./screens/interview { Interview }
 import ./screens/playbill { Playbill }
 import ./screens/report { Report }
 import ./screens/show { Show }
-import ./session { Phase }
+import ./session
 import ./sound
 
 // No control skips from the show to the gossip. Only the end of an animation leads there.
-claim before session.go_to(next) { next != :gossip or each_frame returned _ }
+claim before Progress.lower_curtain() { each_frame returned _ }
 
 view Page() {
   <div class="house dark">

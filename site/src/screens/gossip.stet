@@ -1,6 +1,7 @@
 // The bystander's retelling. It stays on the screen as a conversation.
 import ../art/townsfolk { Bystander }
 import ../rules/inquiry { Inquiry }
+import ../rules/progress { remarks_per_speech }
 import ../rules/wording { gossip }
 import ../session
 import ../sound
@@ -16,7 +17,7 @@ const replies = ["Go on…", "You don’t say!", "And then?", "Well, I never.", 
 fn speeches_for(inquiry: Inquiry) -> List<Text> {
   sentences = inquiry.retelling.map(remark => gossip(inquiry.play, remark).text())
   var speeches: List<Text> = [greeting]
-  for pair in sentences.chunks(2) { speeches.push(pair.join(" ")) }
+  for pair in sentences.chunks(remarks_per_speech) { speeches.push(pair.join(" ")) }
   speeches.push(farewell)
   speeches
 }
@@ -24,10 +25,8 @@ fn speeches_for(inquiry: Inquiry) -> List<Text> {
 fn reply_to(speech: Int) -> Str { replies[speech % replies.size] }
 
 pub view Gossip() {
-  var latest = 0
-
+  live latest = session.replies
   live speeches = speeches_for(session.inquiry)
-  live has_finished = @latest == @speeches.size - 1
 
   task read_aloud {
     restart on @latest, sound.is_on
@@ -40,8 +39,8 @@ pub view Gossip() {
   action reply() {
     skip if running
 
-    if @has_finished { return session.go_to(:interview) }
-    @latest += 1
+    session.reply()
+    if session.phase != :gossip { return }
     Window.scroll_into_view("speech-{@latest}")
     await sleep(500ms)
   }
@@ -66,7 +65,7 @@ pub view Gossip() {
           value={@latest}
         ></progress>
         <button class="primary big" autofocus on.click={reply()}>
-          if @has_finished { "Face the constable" } else { {reply_to(@latest)} }
+          if session.has_heard_her_out { "Face the constable" } else { {reply_to(@latest)} }
         </button>
       </div>
     </div>

@@ -27,7 +27,9 @@ pub view Playbill() {
       <fieldset aria-label="Choose a show">
         for bill in Bill.all { <Ticket bill={bill}/> }
       </fieldset>
-      <button class="primary big" autofocus on.click={session.raise_curtain()}>"Raise the curtain"</button>
+      <button class="primary big" autofocus on.click={session.raise_curtain()}>
+        "Raise the curtain"
+      </button>
     </div>
     <p class="hint">
       "Watch a very short farce. Hear a bystander retell it. Then tell the constable what you saw."

@@ -34,7 +34,7 @@ pub view Show() {
       @clock < @length + curtain_time
     })
 
-    session.go_to(:gossip)
+    session.lower_curtain()
   }
 
   task accompany {

@@ -1,0 +1,72 @@
+// How far a witness has got with one case. Only the steps here can move them on, so no screen can
+// leave a phase out, or have their answers judged against another play.
+import ./bill { Bill }
+import ./inquiry { Inquiry }
+import ./verdict { Answer }
+
+pub type Phase = playbill | show | gossip | interview | report
+
+// The bystander opens with a greeting, and each reply then draws this many remarks from her.
+pub const remarks_per_speech = 2
+
+pub type Progress {
+  pub readonly bill: Bill,
+  pub readonly case_number: Int,
+  pub readonly inquiry: Inquiry,
+  pub readonly phase: Phase = :playbill,
+  pub readonly replies: Int = 0,
+  pub readonly answers: List<Answer> = [],
+}
+  // Nobody meets the constable until the bystander has made every remark.
+  claim if @phase is :playbill | :show { @replies == 0 }
+  claim if @phase is :interview | :report {
+    @replies * remarks_per_speech >= @inquiry.retelling.size
+  }
+  // Nothing is answered before then, and the report gives nothing away until everything has been.
+  claim match @phase {
+    :playbill | :show | :gossip => @answers.is_empty()
+    :interview => @answers.size <= @inquiry.questions.size
+    :report => @answers.size == @inquiry.questions.size
+  }
+
+pub fn Progress.new(bill: Bill, case_number: Int) -> Progress {
+  claim result.phase == :playbill and result.bill == bill and result.case_number == case_number
+
+  Progress { bill, case_number, inquiry: Inquiry(bill, case_number) }
+}
+
+pub fn Progress.raise_curtain(edit self) {
+  require @phase == :playbill
+  claim identical(self, Progress { ..old self, phase: :show })
+
+  @phase = :show
+}
+
+pub fn Progress.lower_curtain(edit self) {
+  require @phase == :show
+  claim identical(self, Progress { ..old self, phase: :gossip })
+
+  @phase = :gossip
+}
+
+// Whether the latest reply found her with no remarks left, so that she has said goodbye.
+pub fn Progress.has_heard_her_out(self) -> Bool {
+  (@replies - 1) * remarks_per_speech >= @inquiry.retelling.size
+}
+
+pub fn Progress.reply(edit self) {
+  require @phase == :gossip
+  claim identical(self, Progress { ..old self, replies: old @replies + 1 })
+    or identical(self, Progress { ..old self, phase: :interview })
+
+  if @has_heard_her_out() { @phase = :interview } else { @replies += 1 }
+}
+
+pub fn Progress.testify(edit self, answer: Answer) {
+  require @phase == :interview and @answers.size < @inquiry.questions.size
+  claim identical(self, Progress { ..old self, answers: old @answers + [answer], phase: @phase })
+  claim (@phase == :report) == (@answers.size == @inquiry.questions.size)
+
+  @answers.push(answer)
+  if @answers.size == @inquiry.questions.size { @phase = :report }
+}
