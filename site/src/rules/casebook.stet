@@ -13,7 +13,18 @@ Mark is Json
 Entry is Json
 pub Casebook is Json
 
-pub fn Casebook.new() -> Casebook { Casebook { entries: [] } }
+pub fn Casebook.new() -> Casebook {
+  // With the claims on `add`, these fix what `has_case` and `count` say after any run of cases.
+  claim every bill: Bill {
+    every case_number: Int { not result.has_case(bill, case_number) }
+  }
+
+  claim every treatment: Treatment {
+    every verdict: Verdict { result.count(treatment, verdict) == 0 }
+  }
+
+  Casebook { entries: [] }
+}
 
 pub fn Casebook.case_count(self) -> Int { @entries.size }
 

@@ -58,6 +58,10 @@ pub fn Inquiry.new(bill: Bill, case_number: Int) -> Inquiry {
 }
 
 pub fn Inquiry.remark_on(self, beat: Int) -> Remark? {
+  claim every remark: Remark {
+    (result == remark) == (@retelling.has(remark) and remark.beat == beat)
+  }
+
   @retelling.first_where(remark => remark.beat == beat)
 }
 

@@ -40,6 +40,13 @@ pub fn Play.add(edit self, event: Event, is_lit: Bool = true) -> Bool {
   claim result == (old self).stage().allows(event)
   claim if not result { identical(self, old self) }
 
+  // An event that's meant for the dark is never marked as lit, which would let it be asked about.
+  claim if result {
+    @beats.last() is some(added)
+      and (added.event, added.is_lit) == (event, is_lit)
+      and identical(@beats, old @beats + [added])
+  }
+
   before = @stage()
   if not before.allows(event) { return false }
   @beats.push(Beat { event, is_lit, before, after: before.after(event) })

@@ -13,6 +13,15 @@ pub type Stage { places: Map<Prop, Place>, positions: Map<Puppet, Position> }
   claim every prop, place in @places {
     every other, other_place in @places { prop == other or place != other_place }
   }
+  // A puppet who hides has the box to themselves, so they can't take a second prop into it.
+  claim every puppet, position in @positions {
+    if position is :hiding(crate) {
+      every _, place in @places { place != :inside(crate) }
+        and every other, other_position in @positions {
+          other == puppet or other_position != position
+        }
+    }
+  }
   // No prop is in the hand of a puppet who hasn't come on.
   claim every _, place in @places {
     if place is :hand(holder) { (@positions.get(holder) else Position.offstage) != :offstage }
