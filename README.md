@@ -7,7 +7,7 @@ Watch a sausage theft, hear a slightly false retelling, and find out which inven
 3. **Testify.** Pick each answer from the constable's line-up, and say whether you saw it or only heard it.
 4. **Replay.** Each answer is acted out beside the real moment, and counted as right, an ordinary lapse or a planted memory. You can also see the whole show with the lights on, and send the same case to a friend.
 
-Your results are kept in the browser, and only your first try at a case counts toward them. A reload abandons the case in hand. Sound is off until you turn it on.
+Your results are kept in the browser, and only the first statement that you finish for a case counts toward them. Once the curtain has risen, a reload abandons the case and gives you a fresh one, even if you came by a link. Mrs. Prattle ignores a reply that comes within half a second of the last. Sound is off until you turn it on.
 
 The page is HTML and SVG, and is written in Stet, whose pages are experimental. It needs Node 22.15 or later to run, and some of its tests need Chromium.
 
@@ -16,29 +16,44 @@ The page is HTML and SVG, and is written in Stet, whose pages are experimental. 
     stet test --scripts    # runs the tests, and generates every case
     stet release           # writes the site to site/dist
 
+## Questions for the owner
+
+The spec doesn't settle these. The first changes what a player is told about their memory, so it should be decided before a release. The shares are of the first 10,000 cases of each show.
+
+1. **Is a false detail planted if it turns up at another moment?** At the matinée of case 130, she says that Mr. Punch came on with a fish, though it was a broom, and the show has no fish. If you later say that he had the fish at some other moment, that's an ordinary lapse, and the report may say "Your mistakes were all your own." From 6% of matinées to 16% of galas offer such an answer. It could count as planted, or her inventions could be kept out of the other line-ups.
+2. **Should "left out" mean that she never names the answer?** It now means that she skips the moment. In 38% to 61% of cases she skips a moment whose prop is asked about, and names that prop at another. That can flatter the record's bottom bar.
+3. **Should her story hang together?** She changes one sentence at a time, so in case 130 the fish is a broom again when he balances it. In 6% to 11% of cases, a lie names a puppet who was in a box at the time.
+4. **Should the constable always ask who stole the sausages?** He doesn't at a third of matinées.
+5. **Should a case count if its show has been seen before?** Someone who leaves before the last answer and opens the link again gets a second viewing, and that statement counts. Marking a case as tried when the curtain rises would stop that, but an accident would then cost them the case.
+6. **Should an unfinished statement be kept?** A reload or Start over drops it without asking, and a report can't be opened again. The page could ask first, or resume.
+7. **Should a screen reader get a slower show?** It's given a sentence for each moment, which at a gala is one every 1.8 seconds. A show that the player steps through would suit it better.
+
+A change to the line-ups or the retelling would also change what old links play.
+
 ## The rules that it keeps
 
 The proofs cover calls that return, and all but one are about the code in site/src/rules. None covers what's drawn, or how a sentence is worded. They take the meaning of each event from rules/directions.stet, which says who does what and where each prop goes, and calls none of the code that works those out.
 
 **Every prop has exactly one holder or location at each step.** The stage maps each prop to a place, so it has no way to record two places, or none.
 
-- *Proved:* Every prop starts in the wings. Each kind of event moves its prop the right way, from where it really is, and no other prop moves with it. Nothing moves between steps. A prop that has come on never goes back to the wings. No hand or box has two props, and no prop is held by a puppet who hasn't come on.
-- *Only tested:* A prop that's in view is drawn once, as itself, and in its holder's hand. The lights-on replay lists each prop in its place.
+- *Proved:* Every prop starts in the wings. Each kind of event moves its prop the right way, from where it really is, and no other prop moves with it. Nothing moves between steps. A prop that has come on never goes back to the wings. No hand or box has two props, a puppet who hides has the box to themselves, and no prop is held by a puppet who hasn't come on.
+- *Only tested:* A prop that's in view is drawn once, as itself, and in its holder's hand. The lights-on replay lists each prop where it's drawn, and one that's on its way at the nearer end.
 
 **The constable asks only about events that were visible on stage.** Every show has a blackout in which a prop changes hands, so there's always something that he mustn't ask about.
 
 - *Proved:* Every question is about a moment when the lights were on, and no two are about the same one. Its true answer is whoever or whatever played that part, and is among the choices. If that's a puppet, the puppet was in view as the moment began or as it ended, and if it's a prop, a puppet who was in view held it then.
-- *Proved, by Stet's experimental model of a page:* The page asks to go on to Mrs. Prattle only after an animation has returned, so a button can't skip to her. That the animation is the whole show is only tested.
-- *Only tested:* Every moment gets its full time with the curtains open, at all three speeds, and none is skipped on a slow machine. Each gag is acted by the right puppets. The true answer is drawn as itself, in the open part of the stage, and isn't covered or outside the window. A blackout draws none of the action. A question's words ask for the part that's judged, and fit just one moment. A line-up's pictures match their labels.
+- *Proved, by Stet's experimental model of a page:* The page takes the step from the show to Mrs. Prattle only after an animation has returned. That the animation is the whole show is only tested.
+- *Only tested:* Every moment gets its full time with the curtains open, at all three speeds, and none is skipped on a slow machine. Each gag is acted by the right puppets. The true answer is drawn as itself, in the open part of the stage, and isn't covered or outside the window. A blackout draws none of the action, and everyone stands at rest on each side of it. A question's words ask for the part that's judged, and fit just one moment. A line-up has three or four different choices, and its pictures match their labels.
 
 **An error counts as planted only when it matches a false detail in the retelling.** It has to match in the same role and at the same moment. If she says that the Ghost stole the sausages, and you say that the Ghost threw the fish, that's a lapse.
 
 - *Proved:* An answer is judged planted exactly when it matches a detail that she changed. Every detail that she changes is false, is asked about, and is in that question's line-up. She tells of no moment twice, so the remark that's looked up for the replay is the one that planted the error. A detail is counted as changed or left out exactly when it was. An answer is judged right exactly when it's what happened. The totals count each answer once, under its own verdict.
-- *Only tested:* Her sentences say those false details and no others, and all of them are shown. The report shows the verdicts and totals that were worked out, beside the right moments.
+- *Proved:* You can't reach the constable until you've replied often enough for her to make every remark, at two to a reply. No answer is taken before then, and you can't reach the report until every question has one. No step changes the play or an earlier answer.
+- *Only tested:* Her sentences say those false details and no others, and all of them are shown, even if you press each reply twice. The page shows the screen for the step that you've reached. The report shows the verdicts and totals that were worked out, beside the right moments, and a replay of who got a prop runs until they have it.
 
-It's also proved that adding a first try to your record counts each answer once, and that adding a second changes nothing. Saving the record and showing it are only tested, as are the controls.
+It's also proved that your record starts empty, that adding your first statement for a case counts each answer once, and that adding a second changes nothing. Saving the record and showing it are only tested, as are the controls.
 
-*Checked at run time:* The generator panics if a plot gets stuck, or if Mrs. Prattle has no believable lie. No proof says that a case has any questions or a blackout. Instead, test/every_case.stet generates all 299,997 cases, and checks that each has its blackout, its questions and its false details.
+*Checked at run time:* A step that's taken out of turn, such as an answer during the show, panics. The generator panics if a plot gets stuck, or if Mrs. Prattle has no believable lie. No proof says that a case has any questions or a blackout. Instead, test/every_case.stet generates all 299,997 cases, and checks that each has its blackout, its questions and its false details.
 
 ### How far the tests go
 
@@ -52,10 +67,10 @@ The page has been tried only in Chromium. A test plays a case with the sound on,
 
 | In site/src | |
 |-|-|
-| rules/ | The stage, the playwright, the retelling, the questions and the verdicts. Start with inquiry.stet. |
+| rules/ | The stage, the playwright, the retelling, the questions, the verdicts and the order of the steps. Start with inquiry.stet. |
 | motion/ | Turns a moment of a play into poses. Like the rules, it has no vars or views. |
 | art/ | The SVG drawings. |
 | screens/ | The screens, each with its styles and its page tests. |
-| session.stet | The case in hand, and the answers so far. |
+| session.stet | The case in hand, and the saved record. |
 
 It uses Stet's look, icons, tabs and toasts. It leaves out extra/data_table, since the answers are shown as pairs of animations and the record as three bars, so there's no table. It leaves out widgets/shortcuts, since each screen has only a few native controls, which the keyboard already reaches.
