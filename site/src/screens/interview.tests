@@ -1,5 +1,5 @@
 import test_tabs { css, wait }
-import ./visits { hear_her_out, meet_constable }
+import ./visits { give_answers, hear_her_out, meet_bystander, meet_constable }
 
 with test_tabs
 
@@ -52,4 +52,42 @@ test "a statement that's abandoned isn't carried into the next case" {
   hear_her_out(tab)
   tab.click("Face the constable")
   expect tab.is_visible("Question 1 of 9")
+}
+
+test "the boot that she invents at matinée 2 is offered only for what the Clown balanced" {
+  tab = meet_bystander(:matinee, 2)
+  hear_her_out(tab)
+  expect tab.has_text(css(".log"), "In comes Mr. Punch, waving a fish about.")
+  expect tab.has_text(css(".log"), "the Clown does that balancing act with a boot.")
+  tab.click("Face the constable")
+  lineup = tab.texts(css(".lineup label"))
+  expect lineup[1..] == ["Carrot", "Umbrella", "Fish"] and Set.of(lineup).size == 4
+  expect lineup[0] != "Boot"
+
+  place = each(0..4)
+  give_answers(tab, [lineup[place], "Lollipop", "Red striped box", "Judy"])
+  expect tab.texts(css(".lineup label")) == ["Sausages", "Lollipop", "Umbrella", "Boot"]
+  give_answers(tab, ["Boot", "The Clown"])
+  verdict = ["Lapse", "Right", "Lapse", "Planted"][place]
+  expect tab.texts(css("[role=tab]"))
+    == ["1. {verdict}", "2. Right", "3. Right", "4. Right", "5. Planted", "6. Right"]
+}
+
+test "the lollipop that she invents twice at matinée 122 is offered, and planted, both times" {
+  tab = meet_constable(:matinee, 122)
+  interview = [
+    ("Boot, Fish, Frying pan, Lollipop", "Lollipop"),
+    ("The Doctor, Mr. Punch, Judy, The Clown", "The Doctor"),
+    ("Boot, Carrot, Frying pan, Lollipop", "Lollipop"),
+    ("Judy, The Doctor, Mr. Punch, The Clown", "The Clown"),
+    ("The Doctor, The Clown, Judy, Mr. Punch", "Judy"),
+    ("Fez, Chef’s hat, Pirate hat, Crown", "Crown"),
+  ]
+  for (lineup, answer) in interview {
+    expect tab.texts(css(".lineup label")).join(", ") == lineup
+    give_answers(tab, [answer])
+  }
+
+  expect tab.texts(css("[role=tab]"))
+    == ["1. Planted", "2. Right", "3. Planted", "4. Right", "5. Right", "6. Right"]
 }
