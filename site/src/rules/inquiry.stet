@@ -4,7 +4,7 @@ import ./bill { Bill }
 import ./play { Play }
 import ./playwright
 import ./question { Question, is_fair, pose }
-import ./retelling { Remark, is_sound, mislead }
+import ./retelling { Remark, is_invented_prop, is_sound, mislead, was_suggested }
 import ./stage { Stage }
 import ./troupe { Prop }
 
@@ -22,6 +22,7 @@ pub type Inquiry {
   claim every remark in @retelling { is_sound(@play, remark) }
   claim asks_in_order(@questions) and tells_in_order(@retelling)
   claim every remark in @retelling { is_followed_up(remark, @questions) }
+  claim every question in @questions { has_no_stray_invention(question, @retelling) }
 
 // These two also say that no moment is asked about, or told, twice.
 spec fn asks_in_order(questions: [Question]) -> Bool {
@@ -43,6 +44,13 @@ spec fn is_followed_up(remark: Remark, questions: [Question]) -> Bool {
     question.beat == remark.beat
       and question.role == twist.role
       and question.choices.has(twist.detail)
+  }
+}
+
+// A prop that she invented is offered only for the part that she gave it.
+spec fn has_no_stray_invention(question: Question, retelling: [Remark]) -> Bool {
+  every choice in question.choices {
+    if is_invented_prop(retelling, choice) { was_suggested(retelling, question, choice) }
   }
 }
 

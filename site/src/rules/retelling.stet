@@ -23,6 +23,22 @@ pub spec fn is_sound(play: Play, remark: Remark) -> Bool {
     }
 }
 
+// Whether the bystander put this detail in the very place that the question asks about.
+pub spec fn was_suggested(retelling: [Remark], question: Question, detail: Detail) -> Bool {
+  any remark in retelling {
+    remark.beat == question.beat
+      and remark.twist is some(twist)
+      and twist.role == question.role
+      and twist.detail == detail
+  }
+}
+
+// Whether this is a prop that she put in place of a real one, at any moment.
+pub spec fn is_invented_prop(retelling: [Remark], detail: Detail) -> Bool {
+  detail is :prop(_)
+    and any remark in retelling { remark.twist is some(twist) and twist.detail == detail }
+}
+
 // A remark that leads toward one of the question's wrong answers.
 pub fn mislead(play: Play, question: Question, edit rng: Rng) -> Remark {
   proved require is_fair(play, question)

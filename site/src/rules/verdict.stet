@@ -2,7 +2,7 @@
 import ./directions { plays_role }
 import ./inquiry { Inquiry, Treatment }
 import ./question { Question }
-import ./retelling { Remark, Twist }
+import ./retelling { Remark, Twist, is_invented_prop, was_suggested }
 import ./troupe { Detail }
 
 // How the witness says that they know.
@@ -13,16 +13,6 @@ pub data Answer { choice: Detail, source: Source }
 pub type Verdict = correct | lapse | planted
 
 pub data Finding { question: Question, answer: Answer, treatment: Treatment, verdict: Verdict }
-
-// Whether the bystander put this detail in the very place that the question asks about.
-spec fn was_suggested(retelling: [Remark], question: Question, detail: Detail) -> Bool {
-  any remark in retelling {
-    remark.beat == question.beat
-      and remark.twist is some(twist)
-      and twist.role == question.role
-      and twist.detail == detail
-  }
-}
 
 fn judge(retelling: [Remark], question: Question, choice: Detail) -> Verdict {
   claim (result == :correct) == (choice == question.truth)
@@ -59,6 +49,14 @@ pub fn examine(inquiry: Inquiry, answers: [Answer]) -> List<Finding> {
       finding.treatment == :changed
         and inquiry.remark_on(finding.question.beat)?.twist
           == Twist { role: finding.question.role, detail: finding.answer.choice }
+    }
+  }
+
+  // The witness is never blamed for picking a prop that came from her.
+  claim every finding in result {
+    choice = finding.answer.choice
+    if finding.question.choices.has(choice) and is_invented_prop(inquiry.retelling, choice) {
+      finding.verdict == :planted
     }
   }
 
