@@ -6,6 +6,9 @@ import ../site/src/rules/inquiry { Inquiry, Treatment, last_case_number }
 fn is_complete(inquiry: Inquiry, bill: Bill) -> Bool {
   inquiry.play.beats.any(beat => not beat.is_lit and beat.event.transfer() is not none)
     and inquiry.play.stage().place_of(:sausages) == :crocodile
+    and inquiry.questions.all(
+      asked => Set.of(asked.choices).size == (if asked.role == :crate { 3 } else { 4 })
+    )
     and Treatment.all.all(treatment => {
       inquiry.questions.count(asked => inquiry.treatment_of(asked) == treatment) == bill.group_size
     })

@@ -4,9 +4,9 @@ import ./bill { Bill }
 import ./play { Play }
 import ./playwright
 import ./question { Question, is_fair, pose }
-import ./retelling { Remark, is_invented_prop, is_sound, mislead, was_suggested }
+import ./retelling { Remark, Twist, is_invented_prop, is_sound, mislead, was_suggested }
 import ./stage { Stage }
-import ./troupe { Prop }
+import ./troupe { Detail, Prop }
 
 pub const last_case_number = 99_999
 
@@ -58,10 +58,17 @@ spec fn has_no_stray_invention(question: Question, retelling: [Remark]) -> Bool 
 pub fn Inquiry.new(bill: Bill, case_number: Int) -> Inquiry {
   var rng = random.stream(case_number, Int(bill))
   play = playwright.write(bill, edit rng)
-  questions = choose_questions(play, bill.question_count(), edit rng)
+  drafts = choose_questions(play, bill.question_count(), edit rng)
   var treatments = Treatment.all.flat_map(treatment => List.filled(bill.group_size, treatment))
   rng.shuffle(edit treatments)
-  retelling = retell(play, questions, treatments, edit rng)
+  retelling = retell(play, drafts, treatments, edit rng)
+
+  // She takes her lies from the line-ups, so those can only be finished after her story.
+  var questions = List<Question>()
+  for draft in drafts {
+    questions.push(without_stray_inventions(play, draft, retelling, edit rng))
+  }
+
   Inquiry { play, retelling, questions }
 }
 
@@ -153,4 +160,42 @@ fn retell(
   }
 
   remarks
+}
+
+// If the line-up has a prop that she invented only for other moments, one that she didn't invent
+// takes its place.
+fn without_stray_inventions(
+  play: Play,
+  question: Question,
+  retelling: [Remark],
+  edit rng: Rng,
+) -> Question {
+  proved require is_fair(play, question) and every remark in retelling { is_sound(play, remark) }
+  claim is_fair(play, result) and has_no_stray_invention(result, retelling)
+
+  // Nothing else changes, so an old link keeps the rest of its line-up.
+  claim identical(result, Question { ..question, choices: result.choices })
+  claim result.choices.size == question.choices.size
+  claim every i, choice in question.choices {
+    if not is_invented_prop(retelling, choice) or was_suggested(retelling, question, choice) {
+      result.choices[i] == choice
+    }
+  }
+
+  var choices = question.choices
+  for i, choice in question.choices {
+    if choice is not :prop(_) or not is_her_lie(retelling, choice) { continue }
+    echo = Remark { beat: question.beat, twist: Twist { role: question.role, detail: choice } }
+    if retelling.has(echo) { continue }
+    spares = Prop.all
+      .map(prop => Detail.prop(prop))
+      .filter(spare => not is_her_lie(retelling, spare) and not choices.has(spare))
+    choices[i] = rng.choice(spares) else panic("she leaves enough props to fill a line-up")
+  }
+
+  Question { ..question, choices }
+}
+
+fn is_her_lie(retelling: [Remark], detail: Detail) -> Bool {
+  retelling.any(remark => remark.twist?.detail == detail)
 }

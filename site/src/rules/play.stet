@@ -27,6 +27,12 @@ pub type Play { pub readonly cast: List<Puppet>, pub readonly beats: List<Beat> 
   }
   // Nothing moves between one beat and the next.
   claim every i in 1..@beats.size { identical(@beats[i].before, @beats[i - 1].after) }
+  // A prop that's still in the wings has had no part in the play.
+  claim if @beats.last() is some(last) {
+    every beat in @beats {
+      if beat.event.prop() is some(prop) { last.after.place_of(prop) != :wings }
+    }
+  }
 
 pub fn Play.new(take cast: List<Puppet>) -> Play { Play { cast, beats: [] } }
 

@@ -12,12 +12,14 @@ pub data Twist { role: Role, detail: Detail }
 // One sentence of the retelling. It describes a beat faithfully, apart from its twist.
 pub data Remark { beat: Int, twist: Twist? = none }
 
-// She only speaks of what she could see, and what she changes really is false.
+// She only speaks of what she could see, what she changes really is false, and a prop that she
+// invents never left the wings.
 pub spec fn is_sound(play: Play, remark: Remark) -> Bool {
   0 <= remark.beat < play.beats.size
     and play.beats[remark.beat].is_lit
     and if remark.twist is some(twist) {
       not plays_role(twist.detail, twist.role, play.beats[remark.beat].event)
+        and not (twist.detail is :prop(prop) and play.stage().place_of(prop) != :wings)
     } else {
       true
     }
