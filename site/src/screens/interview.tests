@@ -1,4 +1,5 @@
 import test_tabs { css, wait }
+import ../rules/inquiry { Inquiry }
 import ./visits { give_answers, hear_her_out, meet_bystander, meet_constable }
 
 with test_tabs
@@ -90,4 +91,20 @@ test "the lollipop that she invents twice at matinée 122 is offered, and plante
 
   expect tab.texts(css("[role=tab]"))
     == ["1. Planted", "2. Right", "3. Planted", "4. Right", "5. Right", "6. Right"]
+}
+
+test "the constable asks who stole the sausages at matinée 3" {
+  tab = meet_constable(:matinee, 3)
+  var thieves = List<Text>()
+  for question in Inquiry(:matinee, 3).questions {
+    if tab.is_visible("Who crept up on tiptoe and stole the sausages?") {
+      thieves.push(question.truth.title())
+    }
+
+    give_answers(tab, [question.truth.title()])
+  }
+
+  expect thieves == ["Mr. Punch"]
+  expect tab.texts(css(".totals dd")) == ["6", "0", "0"]
+  expect tab.texts(css(".legend span")) == ["2 right", "2 right", "2 right"]
 }
