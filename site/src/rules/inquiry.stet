@@ -23,6 +23,7 @@ pub type Inquiry {
   claim asks_in_order(@questions) and tells_in_order(@retelling)
   claim every remark in @retelling { is_followed_up(remark, @questions) }
   claim every question in @questions { has_no_stray_invention(question, @retelling) }
+  claim @questions.count(question => asks_for_thief(@play, question)) == 1
 
 // These two also say that no moment is asked about, or told, twice.
 spec fn asks_in_order(questions: [Question]) -> Bool {
@@ -52,6 +53,10 @@ spec fn has_no_stray_invention(question: Question, retelling: [Remark]) -> Bool 
   every choice in question.choices {
     if is_invented_prop(retelling, choice) { was_suggested(retelling, question, choice) }
   }
+}
+
+spec fn asks_for_thief(play: Play, question: Question) -> Bool {
+  play.beats.get(question.beat)?.event is some(:steal(_, _)) and question.role == :actor
 }
 
 // The same bill and case number always give the same inquiry.
