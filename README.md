@@ -45,6 +45,11 @@ The proofs cover calls that return, and all but one are about the code in site/s
 - *Proved, by Stet's experimental model of a page:* The page takes the step from the show to Mrs. Prattle only after an animation has returned. That the animation is the whole show is only tested.
 - *Only tested:* Every moment gets its full time with the curtains open, at all three speeds, and none is skipped on a slow machine. Each gag is acted by the right puppets. The true answer is drawn as itself, in the open part of the stage, and isn't covered or outside the window. A blackout draws none of the action, and everyone stands at rest on each side of it. A question's words ask for the part that's judged, and fit just one moment. A line-up has three or four different choices, and its pictures match their labels.
 
+**The constable always asks who stole the sausages.** It's one of his 6, 9 or 12 questions.
+
+- *Proved:* Every case asks it exactly once, and the questions come in the order of events.
+- *Only tested:* Over many cases, she changes, repeats and leaves out the theft about equally often.
+
 **An error counts as planted only when it matches a false detail in the retelling.** It has to match in the same role and at the same moment. If she says that the Ghost stole the sausages, and you say that the Ghost threw the fish, that's a lapse. So that nobody is blamed for her inventions, a prop that she invented is offered only where choosing it counts as planted. In any other line-up, a prop that she didn't invent takes its place.
 
 - *Proved:* An answer is judged planted exactly when it matches a detail that she changed. Every detail that she changes is false, is asked about, and is in that question's line-up. She tells of no moment twice, so the remark that's looked up for the replay is the one that planted the error. A detail is counted as changed or left out exactly when it was. An answer is judged right exactly when it's what happened. The totals count each answer once, under its own verdict.
@@ -54,7 +59,7 @@ The proofs cover calls that return, and all but one are about the code in site/s
 
 It's also proved that your record starts empty, that adding your first statement for a case counts each answer once, and that adding a second changes nothing. Saving the record and showing it are only tested, as are the controls.
 
-*Checked at run time:* A step that's taken out of turn, such as an answer during the show, panics. The generator panics if a plot gets stuck, if Mrs. Prattle has no believable lie, or if she leaves too few props to fill a line-up. No proof says that a case has any questions or a blackout. Instead, test/every_case.stet generates all 299,997 cases, and checks that each has its blackout, its questions, its full line-ups and its false details.
+*Checked at run time:* A step that's taken out of turn, such as an answer during the show, panics. The generator panics if a plot gets stuck, if Mrs. Prattle has no believable lie, or if she leaves too few props to fill a line-up. No proof says that a case has all its questions, or a blackout. Instead, test/every_case.stet generates all 299,997 cases, and checks that each has its blackout, its questions, its full line-ups and its false details.
 
 ### How far the tests go
 

@@ -1,7 +1,7 @@
 // One whole case: the play, the bystander's retelling of it, and the constable's questions.
 import random { Rng }
 import ./bill { Bill }
-import ./play { Play }
+import ./play { Play, is_lit_theft }
 import ./playwright
 import ./question { Question, is_fair, pose }
 import ./retelling { Remark, Twist, is_invented_prop, is_sound, mislead, was_suggested }
@@ -132,13 +132,23 @@ pub proof fn answers_follow_the_sausages(inquiry: Inquiry, number: Int) {
 fn choose_questions(play: Play, count: Int, edit rng: Rng) -> List<Question> {
   claim every question in result { is_fair(play, question) }
   claim asks_in_order(result)
+  claim result.count(question => asks_for_thief(play, question)) == play.beats.count(is_lit_theft)
 
   var questions = List<Question>()
   for beat in 0..play.beats.size {
+    invariant questions.count(question => asks_for_thief(play, question))
+      == play.beats[..beat].count(is_lit_theft)
+
     if pose(play, beat, edit rng) is some(question) { questions.push(question) }
   }
 
-  while questions.size > count { _ = questions.remove(rng.below(questions.size)) }
+  // The theft is never dropped. It stays in the draw, since taking it out would change which
+  // questions an old link asks.
+  while questions.size > count {
+    drawn = rng.below(questions.size)
+    if play.beats[questions[drawn].beat].event is not :steal(_, _) { _ = questions.remove(drawn) }
+  }
+
   questions
 }
 

@@ -32,3 +32,20 @@ test "the true answer is as likely to be in one position as another" {
 
   expect counts.all(count => 110 <= count <= 175)
 }
+
+test "she changes, repeats and leaves out the theft about equally often" {
+  set_time_limit(120s)
+  bill = each(Bill.all)
+  var counts = [0; 3]
+  for case_number in 1..=600 {
+    inquiry = Inquiry(bill, case_number)
+    for asked in inquiry.questions {
+      if inquiry.play.beats[asked.beat].event is :steal(_, _) {
+        counts[Int(inquiry.treatment_of(asked))] += 1
+      }
+    }
+  }
+
+  // That's three standard deviations on each side of 200.
+  expect counts.sum() == 600 and counts.all(count => 165 <= count <= 235)
+}

@@ -18,6 +18,8 @@ pub type Beat {
   claim if @event.target() is some(target) { @before.shows(target) }
   claim if @event.prop() is some(prop) { @after.place_of(prop) != :wings }
 
+pub spec fn is_lit_theft(beat: Beat) -> Bool { beat.is_lit and beat.event is :steal(_, _) }
+
 // The cast is in the order in which they stand, from left to right.
 pub type Play { pub readonly cast: List<Puppet>, pub readonly beats: List<Beat> }
   // Everything starts in the wings.

@@ -2,7 +2,7 @@
 import random { Rng }
 import ./directions { plays_role }
 import ./event { Event, Role }
-import ./play { Play }
+import ./play { Play, is_lit_theft }
 import ./troupe { Crate, Detail, Hat, Prop }
 
 const choice_count = 4
@@ -56,6 +56,7 @@ pub table prompt(event: Event, role: Role) -> Str? {
 pub fn pose(play: Play, beat: Int, edit rng: Rng) -> Question? {
   require 0 <= beat < play.beats.size
   claim if result is some(question) { is_fair(play, question) and question.beat == beat }
+  claim if is_lit_theft(play.beats[beat]) { result is not none }
 
   if not play.beats[beat].is_lit { return none }
   event = play.beats[beat].event
