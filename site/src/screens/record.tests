@@ -1,9 +1,22 @@
-import test_tabs { css }
-import ./visits { a_muddle, finish_case, give_answers, meet_constable, the_truth }
+import test_tabs { BrowserTab, css, open_tab, wait }
+import ./visits {
+  a_muddle, finish_case, give_answers, hear_her_out, meet_constable, start_show, the_truth,
+}
 
 with test_tabs
 
 const muddled_record: List<Text> = ["2 planted", "1 right, 1 lapse", "2 lapses"]
+const seen_notice = "You’ve seen this show before, so this statement isn’t in your record."
+const empty_notice = "No case has counted yet."
+
+// Takes a tab whose curtain has risen.
+fn play_to_report(tab: BrowserTab, choices: [Str]) {
+  tab.set_frame_rate(5)
+  wait(40s)
+  hear_her_out(tab)
+  tab.click("Face the constable")
+  give_answers(tab, choices)
+}
 
 test "the record is kept, and a second try at a case doesn't improve it" {
   first = finish_case(a_muddle)
@@ -41,4 +54,50 @@ test "the report still comes if the record is damaged, or can't be saved" {
   give_answers(tab, a_muddle)
   expect tab.texts(css(".totals dd")) == ["1", "3", "2"]
   expect tab.texts(css(".legend span")) == muddled_record
+}
+
+test "a statement doesn't count if the witness started over and opened the link again" {
+  tab = start_show()
+  tab.click("Start over")
+  tab.visit("/?case=7&show=matinee")
+  tab.click("Raise the curtain")
+  play_to_report(tab, the_truth)
+  expect tab.texts(css(".totals dd")) == ["6", "0", "0"] and tab.count(css("[role=tab]")) == 6
+  expect tab.texts(css(".legend span")) == [] and tab.count(css(".bar")) == 0
+  expect tab.is_visible(seen_notice) and tab.is_visible(empty_notice)
+}
+
+test "neither a playbill nor another show with the same number uses a case up" {
+  open_tab("/?case=7&show=matinee").close()
+  start_show(:evening).close()
+  tab = finish_case(the_truth)
+  expect tab.is_visible("Your record, over 1 case")
+  expect tab.texts(css(".legend span")) == ["2 right", "2 right", "2 right"]
+  expect not tab.is_visible(seen_notice) and not tab.is_visible(empty_notice)
+}
+
+test "of two tabs, the one that raised the curtain first counts, though it finishes last" {
+  (first, second) = (open_tab("/?case=7&show=matinee"), open_tab("/?case=7&show=matinee"))
+  first.set_frame_rate(5)
+  first.click("Raise the curtain")
+  second.click("Raise the curtain")
+  play_to_report(second, the_truth)
+  expect second.is_visible(seen_notice) and second.is_visible(empty_notice)
+
+  play_to_report(first, a_muddle)
+  expect first.is_visible("Your record, over 1 case") and not first.is_visible(seen_notice)
+  expect first.texts(css(".legend span")) == muddled_record
+  expect second.texts(css(".legend span")) == muddled_record and second.is_visible(seen_notice)
+}
+
+// What the page saved for `a_muddle`, before it kept track of viewings.
+const old_record = `{"entries":[{"bill":"matinee","case_number":7,"marks":[`
+  + `{"treatment":"left_out","verdict":"lapse"},{"treatment":"repeated","verdict":"lapse"},`
+  + `{"treatment":"repeated","verdict":"correct"},{"treatment":"changed","verdict":"planted"},`
+  + `{"treatment":"left_out","verdict":"lapse"},{"treatment":"changed","verdict":"planted"}]}]}`
+
+test "an old record still opens, and its cases count as seen" {
+  open_tab("/").store(:local, "casebook", old_record)
+  tab = finish_case(the_truth)
+  expect tab.texts(css(".legend span")) == muddled_record and tab.is_visible(seen_notice)
 }
