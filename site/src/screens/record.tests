@@ -1,6 +1,7 @@
 import test_tabs { BrowserTab, css, open_tab, wait }
 import ./visits {
-  a_muddle, finish_case, give_answers, hear_her_out, meet_constable, start_show, the_truth,
+  a_muddle, finish_case, give_answers, hear_her_out, meet_bystander, meet_constable, start_show,
+  the_truth,
 }
 
 with test_tabs
@@ -100,4 +101,41 @@ test "an old record still opens, and its cases count as seen" {
   open_tab("/").store(:local, "casebook", old_record)
   tab = finish_case(the_truth)
   expect tab.texts(css(".legend span")) == muddled_record and tab.is_visible(seen_notice)
+}
+
+test "a statement counts exactly when no earlier visit raised the curtain, however that one ended" {
+  set_time_limit(120s)
+
+  // A playbill that's been open all along was loaded before there was anything to remember.
+  waiting: BrowserTab? = if each(false, true) { open_tab("/?case=7") } else { none }
+  step = each("Playbill", "Watch", "Listen", "Testify", "Replay")
+  earlier = match step {
+    "Playbill" => open_tab("/?case=7&show=matinee")
+    "Watch" => start_show()
+    "Listen" => meet_bystander()
+    "Testify" => meet_constable()
+    else => finish_case(a_muddle)
+  }
+
+  match each("start over", "reload", "close", "stay") {
+    "start over" => earlier.click(if step == "Playbill" { "Evening" } else { "Start over" })
+    "reload" => earlier.reload()
+    "close" => earlier.close()
+    else => earlier.hide()
+  }
+
+  tab = waiting else open_tab("/?case=7")
+  record = tab.stored(:local, "casebook")
+  tab.click("Raise the curtain")
+  play_to_report(tab, the_truth)
+  bars: List<Text> = match step {
+    "Playbill" => ["2 right", "2 right", "2 right"]
+    "Replay" => muddled_record
+    else => []
+  }
+
+  expect tab.texts(css(".legend span")) == bars
+  expect (tab.stored(:local, "casebook") == record) == (step != "Playbill")
+  expect tab.is_visible(seen_notice) == (step != "Playbill")
+  expect tab.is_visible(empty_notice) == bars.is_empty()
 }
