@@ -7,7 +7,9 @@ Watch a sausage theft, hear a slightly false retelling, and find out which inven
 3. **Testify.** Pick each answer from the constable's line-up, and say whether you saw it or only heard it.
 4. **Replay.** Each answer is acted out beside the real moment, and counted as right, an ordinary lapse or a planted memory. You can also see the whole show with the lights on, and send the same case to a friend.
 
-Your results are kept in the browser, and only the first statement that you finish for a case counts toward them. Once the curtain has risen, a reload abandons the case and gives you a fresh one, even if you came by a link. Mrs. Prattle ignores a reply that comes within half a second of the last. Sound is off until you turn it on.
+Your results are kept in the browser. A statement counts toward them only if it follows the first raising of that case's curtain there, whichever tab finishes first. A case is its number and its show together, and looking at its playbill uses nothing up. A later viewing gets a full report, which says that it wasn't counted. Any case that's in your record counts as seen.
+
+Once the curtain has risen, a reload abandons the case and gives you a fresh one, even if you came by a link. Mrs. Prattle ignores a reply that comes within half a second of the last. Sound is off until you turn it on.
 
 The page is HTML and SVG, and is written in Stet, whose pages are experimental. It needs Node 22.15 or later to run, and some of its tests need Chromium.
 
@@ -57,7 +59,10 @@ The proofs cover calls that return, and all but one are about the code in site/s
 - *Proved:* You can't reach the constable until you've replied often enough for her to make every remark, at two to a reply. No answer is taken before then, and you can't reach the report until every question has one. No step changes the play or an earlier answer.
 - *Only tested:* Her sentences say those false details and no others, and all of them are shown, even if you press each reply twice. The page shows the screen for the step that you've reached. The report shows the verdicts and totals that were worked out, beside the right moments, and a replay of who got a prop runs until they have it.
 
-It's also proved that your record starts empty, that adding your first statement for a case counts each answer once, and that adding a second changes nothing. Saving the record and showing it are only tested, as are the controls.
+**A statement made after a second viewing never changes the record.**
+
+- *Proved:* Your record and your list of viewings start empty. A viewing is called the first exactly when its case is in neither. It's then on the list, and no other case is added or forgotten. No later step changes what it was called. Adding a statement counts each answer once if its viewing was the first and its case isn't in the record, and otherwise changes nothing.
+- *Only tested:* The page adds a viewing whenever the curtain rises, and passes on what it was called. The list and the record are saved, and tabs share them. Showing the record is only tested too, as are the controls.
 
 *Checked at run time:* A step that's taken out of turn, such as an answer during the show, panics. The generator panics if a plot gets stuck, if Mrs. Prattle has no believable lie, or if she leaves too few props to fill a line-up. No proof says that a case has all its questions, or a blackout. Instead, test/every_case.stet generates all 299,997 cases, and checks that each has its blackout, its questions, its full line-ups and its false details.
 

@@ -3,10 +3,11 @@ import router
 import storage
 import ./sound
 import ./rules/bill { Bill }
-import ./rules/casebook { Casebook }
+import ./rules/casebook { Casebook, SeenBefore }
 import ./rules/inquiry { last_case_number }
 import ./rules/progress { Progress }
 import ./rules/verdict { Answer, examine }
+import ./rules/viewings { Viewings }
 
 var progress = Progress(linked_bill() else Bill.matinee, linked_case() else random_case())
 
@@ -22,6 +23,13 @@ pub live findings = examine(@inquiry, @answers)
 live saved_casebook = storage.slot("casebook", Casebook())
 pub live casebook = @saved_casebook.value
 
+// Whether the statement in the report went into the record.
+pub var has_counted = false
+
+// This has its own slot, so that a damaged record doesn't make every case new again. It's saved as
+// the curtain rises, when a notice that storage is full could cover the stage.
+live saved_viewings = storage.slot("viewings", Viewings(), shows_notice: false)
+
 fn linked_bill() -> Bill? { Bill.from_name(try router.query("show")) }
 
 fn linked_case() -> Int? {
@@ -34,7 +42,9 @@ fn random_case() -> Int { 1 + Random.below(last_case_number) }
 pub fn choose_bill(chosen: Bill) { @progress = Progress(chosen, @case_number) }
 
 pub fn raise_curtain() {
-  @progress.raise_curtain()
+  (show, number, book) = (@bill, @case_number, @casebook)
+  is_first_viewing = @saved_viewings.change(viewings => viewings.add(show, number, book))
+  @progress.raise_curtain(is_first_viewing)
 
   // If a link stayed in the address, a reload would show the same farce again.
   router.replace("?")
@@ -59,7 +69,14 @@ pub fn testify(answer: Answer) {
 
 fn close_case() {
   (show, number, results) = (@bill, @case_number, @findings)
-  @saved_casebook.change(book => book.add(show, number, results))
+  is_first_viewing = @progress.is_first_viewing
+  @has_counted = true
+  @saved_casebook.change(
+    book => book.add(show, number, is_first_viewing, results)
+  ) catch SeenBefore(_) {
+    @has_counted = false
+  }
+
   change_scene()
 }
 

@@ -8,6 +8,7 @@ data Mark { treatment: Treatment, verdict: Verdict }
 data Entry { bill: Bill, case_number: Int, marks: List<Mark> }
 
 pub type Casebook { entries: List<Entry> }
+pub type SeenBefore {}
 
 Mark is Json
 Entry is Json
@@ -32,13 +33,19 @@ pub fn Casebook.has_case(self, bill: Bill, case_number: Int) -> Bool {
   @entries.any(entry => entry.bill == bill and entry.case_number == case_number)
 }
 
-pub fn Casebook.add(edit self, bill: Bill, case_number: Int, findings: [Finding]) {
-  // Only the first try at a case counts, since the replay gives the answers away.
-  claim if (old self).has_case(bill, case_number) { identical(self, old self) }
-  claim @has_case(bill, case_number)
+pub fn Casebook.add(
+  edit self,
+  bill: Bill,
+  case_number: Int,
+  is_first_viewing: Bool,
+  findings: [Finding],
+) {
+  // Only the first try at a case counts, since by the second the witness knows what to look for.
+  claim succeeds == (is_first_viewing and not (old self).has_case(bill, case_number))
+  claim if succeeds { @has_case(bill, case_number) } else { identical(self, old self) }
 
   // A first try adds each of its answers to the record once, and loses nothing that was there.
-  claim if not (old self).has_case(bill, case_number) {
+  claim if succeeds {
     every treatment: Treatment {
       every verdict: Verdict {
         added = findings.count(it => it.treatment == treatment and it.verdict == verdict)
@@ -55,7 +62,7 @@ pub fn Casebook.add(edit self, bill: Bill, case_number: Int, findings: [Finding]
     }
   }
 
-  if @has_case(bill, case_number) { return }
+  if not is_first_viewing or @has_case(bill, case_number) { fail SeenBefore {} }
   marks = findings.map(finding => Mark { treatment: finding.treatment, verdict: finding.verdict })
   @entries.push(Entry { bill, case_number, marks })
 }

@@ -14,6 +14,8 @@ pub type Progress {
   pub readonly case_number: Int,
   pub readonly inquiry: Inquiry,
   pub readonly phase: Phase = :playbill,
+  // This is settled as the curtain rises, so it doesn't matter which tab finishes first.
+  pub readonly is_first_viewing: Bool = false,
   pub readonly replies: Int = 0,
   pub readonly answers: List<Answer> = [],
 }
@@ -35,11 +37,12 @@ pub fn Progress.new(bill: Bill, case_number: Int) -> Progress {
   Progress { bill, case_number, inquiry: Inquiry(bill, case_number) }
 }
 
-pub fn Progress.raise_curtain(edit self) {
+pub fn Progress.raise_curtain(edit self, is_first_viewing: Bool) {
   require @phase == :playbill
-  claim identical(self, Progress { ..old self, phase: :show })
+  claim identical(self, Progress { ..old self, phase: :show, is_first_viewing })
 
   @phase = :show
+  @is_first_viewing = is_first_viewing
 }
 
 pub fn Progress.lower_curtain(edit self) {

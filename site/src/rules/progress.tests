@@ -1,8 +1,12 @@
-test "a witness can get through any case, one phase at a time" (bill: Bill, case_number: Int) {
+test "a witness can get through any case, one phase at a time" (
+  bill: Bill,
+  case_number: Int,
+  is_first_viewing: Bool,
+) {
   var progress = Progress(bill, case_number)
   inquiry = Inquiry(bill, case_number)
   expect progress.inquiry == inquiry
-  progress.raise_curtain()
+  progress.raise_curtain(is_first_viewing)
   progress.lower_curtain()
 
   // She has a greeting and a goodbye, as well as her pairs of remarks.
@@ -16,5 +20,5 @@ test "a witness can get through any case, one phase at a time" (bill: Bill, case
     progress.testify(Answer { choice: question.truth, source: :seen })
   }
 
-  expect progress.phase == :report
+  expect progress.phase == :report and progress.is_first_viewing == is_first_viewing
 }

@@ -7,6 +7,7 @@
 }
 .bars, aside { display: grid; align-content: start; gap: 0.9rem }
 h2 { color: var(--gold); font-size: 1.6rem }
+.no-cases { color: var(--dusk); font-style: italic }
 
 .legend {
   display: flex;

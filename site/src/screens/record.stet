@@ -17,11 +17,18 @@ fn describe(verdict: Verdict, count: Int) -> Text {
   }
 }
 
-pub view Record(casebook: Casebook) {
+pub view Record(casebook: Casebook, has_counted: Bool) {
   <section class="record">
     <div class="bars">
       <h2>"Your record, over {casebook.case_count().with_noun("case", "cases")}"</h2>
-      for treatment in Treatment.all { <Bar casebook={casebook} treatment={treatment}/> }
+      if not has_counted {
+        <p>"You’ve seen this show before, so this statement isn’t in your record."</p>
+      }
+      if casebook.case_count() == 0 {
+        <p class="no-cases">"No case has counted yet."</p>
+      } else {
+        for treatment in Treatment.all { <Bar casebook={casebook} treatment={treatment}/> }
+      }
     </div>
     <aside>
       <h2>"Why it works"</h2>

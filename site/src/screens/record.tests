@@ -139,3 +139,41 @@ test "a statement counts exactly when no earlier visit raised the curtain, howev
   expect tab.is_visible(seen_notice) == (step != "Playbill")
   expect tab.is_visible(empty_notice) == bars.is_empty()
 }
+
+test "the show and the report still come if storage is damaged or full before the curtain rises" {
+  tab = open_tab("/?case=7")
+  trouble = each("casebook", "viewings", "full")
+  if trouble == "full" {
+    tab.set_storage_full(true)
+  } else {
+    tab.store(:local, trouble, "sausages")
+  }
+
+  tab.click("Raise the curtain")
+  expect not tab.has_text(css("body"), "couldn't be saved")
+  play_to_report(tab, a_muddle)
+  expect tab.texts(css(".totals dd")) == ["1", "3", "2"]
+  expect tab.texts(css(".legend span")) == muddled_record and not tab.is_visible(seen_notice)
+  expect tab.has_text(css("body"), "couldn't be saved") == (trouble == "full")
+}
+
+test "a second viewing is still known for one if the record is damaged, or storage has filled up" {
+  start_show().close()
+  tab = open_tab("/?case=7")
+  if each(true, false) {
+    tab.store(:local, "casebook", "sausages")
+  } else {
+    tab.set_storage_full(true)
+  }
+
+  tab.click("Raise the curtain")
+  play_to_report(tab, the_truth)
+  expect tab.is_visible(seen_notice) and tab.is_visible(empty_notice)
+}
+
+test "the report says so if an older page, in another tab, has recorded the same case meanwhile" {
+  tab = meet_constable()
+  tab.store(:local, "casebook", old_record)
+  give_answers(tab, the_truth)
+  expect tab.texts(css(".legend span")) == muddled_record and tab.is_visible(seen_notice)
+}

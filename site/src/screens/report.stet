@@ -50,7 +50,7 @@ pub view Report() {
       <Invitation/>
     </div>
     <Encore play={session.inquiry.play}/>
-    <Record casebook={session.casebook}/>
+    <Record casebook={session.casebook} has_counted={session.has_counted}/>
   </section>
 }
 
