@@ -18,19 +18,13 @@ The page is HTML and SVG, and is written in Stet, whose pages are experimental. 
     stet test --scripts    # runs the tests, and generates every case
     stet release           # writes the site to site/dist
 
-## Questions for the owner
+## Limits
 
-The spec doesn't settle these. The first changes what a player is told about their memory, so it should be decided before a release. The shares are of the first 10,000 cases of each show.
-
-1. **Is a false detail planted if it turns up at another moment?** At the matinée of case 130, she says that Mr. Punch came on with a fish, though it was a broom, and the show has no fish. If you later say that he had the fish at some other moment, that's an ordinary lapse, and the report may say "Your mistakes were all your own." From 6% of matinées to 16% of galas offer such an answer. It could count as planted, or her inventions could be kept out of the other line-ups.
-2. **Should "left out" mean that she never names the answer?** It now means that she skips the moment. In 38% to 61% of cases she skips a moment whose prop is asked about, and names that prop at another. That can flatter the record's bottom bar.
-3. **Should her story hang together?** She changes one sentence at a time, so in case 130 the fish is a broom again when he balances it. In 6% to 11% of cases, a lie names a puppet who was in a box at the time.
-4. **Should the constable always ask who stole the sausages?** He doesn't at a third of matinées.
-5. **Should a case count if its show has been seen before?** Someone who leaves before the last answer and opens the link again gets a second viewing, and that statement counts. Marking a case as tried when the curtain rises would stop that, but an accident would then cost them the case.
-6. **Should an unfinished statement be kept?** A reload or Start over drops it without asking, and a report can't be opened again. The page could ask first, or resume.
-7. **Should a screen reader get a slower show?** It's given a sentence for each moment, which at a gala is one every 1.8 seconds. A show that the player steps through would suit it better.
-
-A change to the line-ups or the retelling would also change what old links play.
+- "Left out" means that she skips the moment. She may still name its answer at another.
+- Her story may contradict itself. A witness who catches her out has earned it.
+- A reload or Start over drops an unfinished statement without asking.
+- A screen reader gets the show at the same pace as anyone, which at a gala is a sentence every 1.8 seconds.
+- The page knows of an earlier viewing only if the browser kept it. If storage was full then, or has since been damaged or cleared, the next viewing may pass for the first. The report comes either way.
 
 ## The rules that it keeps
 
@@ -69,6 +63,7 @@ The proofs cover calls that return, and all but one are about the code in site/s
 ### How far the tests go
 
 - **Words.** rules/wording.tests has every sentence and every question's answer written out by hand, so a change of wording has to be made there too. It also tries every name in every sentence, against a few rules of grammar. Whether a new sentence means what it should is for a reader to judge.
+- **Old links.** rules/links.tests holds cases 1 to 50 of each show to the play that they've always had. Those that always asked about the theft are held to their questions and her story too, and to their line-ups, apart from the wrong props.
 - **Acting.** motion/rehearsal.tests acts every gag from every starting position.
 - **Pictures.** screens/tour.tests plays four cases, which between them have every gag, puppet, prop, box and hat. It knows a drawing by one telltale shape, listed in art/landmarks.tests, so it can't say that the fish looks like a fish. It looks for anything in the way only at each gag's climax, at the middle of each drawing, and in one size of window for each case.
 
