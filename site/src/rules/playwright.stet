@@ -85,9 +85,7 @@ fn plot(bill: Bill, edit rng: Rng) -> List<Cue> {
     dark.push(extras[3])
   }
 
-  prove not lit.has(:steal)
   var cues = lit.map(gag => Cue { gag }) + dark.map(gag => Cue { gag, is_lit: false })
-  prove cues.count(cues_lit_theft) == 0
   rng.shuffle(edit cues)
   prove cues.count(cues_lit_theft) == 0
   cues.insert(rng.below(3), Cue { gag: :steal })
@@ -130,13 +128,7 @@ fn options(play: Play, gag: Gag) -> List<Event> {
     invariant thefts_match(events, gag)
 
     for target in play.cast {
-      invariant thefts_match(events, gag)
-
-      for prop in props {
-        invariant thefts_match(events, gag)
-
-        events.append(castings(gag, actor, target, prop))
-      }
+      for prop in props { events.append(castings(gag, actor, target, prop)) }
     }
   }
 
