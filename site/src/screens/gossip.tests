@@ -47,10 +47,10 @@ test "however a reply is pressed twice, each speech in turn can be read from its
   (press, width, height) = each(("click", 1280, 800), ("tap", 320, 480), ("enter", 667, 320))
 
   // This case has one of her longest speeches.
-  tab = meet_bystander(:matinee, 171)
+  tab = meet_bystander(:matinee, 1683)
   tab.resize(width, height)
   reply = css(".conversation button")
-  for speech in speeches_for(Inquiry(:matinee, 171))[1..] {
+  for speech in speeches_for(Inquiry(:matinee, 1683))[1..] {
     match press {
       "click" => tab.double_click(reply)
       "tap" => for _ in 0..2 { tab.tap(reply) }
