@@ -4,10 +4,12 @@ Watch a sausage theft, hear a slightly false retelling, and find out which inven
 
 1. **Watch** a generated Punch and Judy farce, at one of three speeds. It lasts under 40 seconds.
 2. **Listen** to Mrs. Prattle retell it. Of the details that you'll be asked about, she changes a third, repeats a third and leaves out a third.
-3. **Testify.** Pick each answer from the constable's line-up, and say whether you saw it or only heard it.
-4. **Replay.** Each answer is acted out beside the real moment, and counted as right, an ordinary lapse or a planted memory. You can also see the whole show with the lights on, and send the same case to a friend.
+3. **Testify.** Pick each answer from the constable's line-up, and say whether you saw it, only heard it or are guessing.
+4. **Replay.** Each answer is acted out beside the real moment, and counted as right, an ordinary lapse, a planted memory or a guess. You can also see the whole show with the lights on, and send the same case to a friend.
 
 Your results are kept in the browser. A statement counts toward them only if it follows the first raising of that case's curtain there, whichever tab finishes first. A case is its number and its show together, and looking at its playbill uses nothing up. A later viewing gets a full report, which says that it wasn't counted. Any case that's in your record counts as seen.
+
+Your record has three bars for what she did with a detail, and two for whether you said you saw it or only heard it. It also compares your misses with luck. It's at the foot of each report, and once a case has counted, the playbill opens it too, which uses nothing up.
 
 Once the curtain has risen, a reload abandons the case and gives you a fresh one, even if you came by a link. Mrs. Prattle ignores a reply that comes within half a second of the last. Sound is off until you turn it on.
 
@@ -25,6 +27,7 @@ The page is HTML and SVG, and is written in Stet, whose pages are experimental. 
 - A reload or Start over drops an unfinished statement without asking.
 - A screen reader gets the show at the same pace as anyone, which at a gala is a sentence every 1.8 seconds.
 - The page knows of an earlier viewing only if the browser kept it. If storage was full then, or has since been damaged or cleared, the next viewing may pass for the first. The report comes either way.
+- The comparison with luck takes all wrong choices to be equally tempting.
 
 ## The rules that it keeps
 
@@ -52,6 +55,12 @@ The proofs cover calls that return, and all but one are about the code in site/s
 - *Proved:* A prop that she invented has no part in the show. No line-up offers one, unless choosing it there is judged planted.
 - *Proved:* You can't reach the constable until you've replied often enough for her to make every remark, at two to a reply. No answer is taken before then, and you can't reach the report until every question has one. No step changes the play or an earlier answer.
 - *Only tested:* Her sentences say those false details and no others, and all of them are shown, even if you press each reply twice. The page shows the screen for the step that you've reached. The report shows the verdicts and totals that were worked out, beside the right moments, and a replay of who got a prop runs until they have it.
+
+**Every answer counts exactly once, as right, a lapse, planted or a guess.** It's a guess exactly when the witness said so, whatever they picked.
+
+**The record says "She’s getting to you." exactly when luck would do as well less than 1 time in 20.** A miss is a wrong pick, guessed or sworn, on a detail that she changed. By luck, it lands on her version one time in three, or one in two in a line-up of three. The chance is worked out exactly, over all the record's misses.
+
+**An older case keeps all its counts, and is never taken as seen, heard or guessed.** That's one that was saved before the page took guesses. It's in the first three bars, and stays out of the other two and the misses.
 
 **A statement made after a second viewing never changes the record.**
 
