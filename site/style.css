@@ -15,6 +15,7 @@
   --correct: #93dba6;
   --lapse: #a9cdf5;
   --planted: #ff9cc2;
+  --guess: #f3d477;
   color-scheme: dark;
 }
 
@@ -82,6 +83,7 @@ button.big { height: auto; min-height: 3.2rem; padding-inline: 1.6rem; font-size
 .correct { --verdict: var(--correct) }
 .lapse { --verdict: var(--lapse) }
 .planted { --verdict: var(--planted) }
+.guess { --verdict: var(--guess) }
 
 .hint { max-width: none; color: var(--dusk); font-style: italic; text-align: center }
 

@@ -69,7 +69,7 @@ test "a whole case can be played on a phone, with the sound on" {
   expect not tab.overflows_horizontally(css("html"))
   give_answers(tab, a_muddle)
   expect not tab.overflows_horizontally(css("html"))
-  expect tab.texts(css(".totals dd")) == ["1", "3", "2"]
+  expect tab.texts(css(".totals dd")) == ["1", "3", "2", "0"]
 }
 
 test "clicking about at random breaks nothing, at any step" {

@@ -5,7 +5,15 @@ import ./inquiry { Treatment }
 import ./verdict { Finding, Verdict }
 
 data Mark { treatment: Treatment, verdict: Verdict }
-data Entry { bill: Bill, case_number: Int, marks: List<Mark> }
+
+data Entry {
+  bill: Bill,
+  case_number: Int,
+  // The answers that were sworn to. Guesses are kept apart, since an older page in another tab
+  // couldn't read one here, and would start the whole record afresh.
+  marks: List<Mark>,
+  guesses: List<Treatment> = [],
+}
 
 pub type Casebook { entries: List<Entry> }
 pub type SeenBefore {}
@@ -63,10 +71,17 @@ pub fn Casebook.add(
   }
 
   if not is_first_viewing or @has_case(bill, case_number) { fail SeenBefore {} }
-  marks = findings.map(finding => Mark { treatment: finding.treatment, verdict: finding.verdict })
-  @entries.push(Entry { bill, case_number, marks })
+  marks = findings
+    .filter(it => it.verdict != :guess)
+    .map(it => Mark { treatment: it.treatment, verdict: it.verdict })
+  guesses = findings.filter(it => it.verdict == :guess).map(it => it.treatment)
+  @entries.push(Entry { bill, case_number, marks, guesses })
 }
 
 pub fn Casebook.count(self, treatment: Treatment, verdict: Verdict) -> Int {
+  if verdict == :guess {
+    return @entries.sum(entry => entry.guesses.count(it => it == treatment))
+  }
+
   @entries.sum(entry => entry.marks.count(mark => mark == Mark { treatment, verdict }))
 }

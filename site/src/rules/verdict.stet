@@ -1,4 +1,4 @@
-// Judges a witness's answers, and counts planted memories apart from ordinary lapses.
+// Judges a witness's answers, and counts planted memories apart from ordinary lapses and guesses.
 import ./directions { plays_role }
 import ./inquiry { Inquiry, Treatment }
 import ./question { Question }
@@ -6,22 +6,38 @@ import ./retelling { Remark, Twist, is_invented_prop, was_suggested }
 import ./troupe { Detail }
 
 // How the witness says that they know.
-pub type Source = seen | heard
+pub type Source = seen | heard | guessed
 
 pub data Answer { choice: Detail, source: Source }
 
-pub type Verdict = correct | lapse | planted
+// What a pick matches, whether it was sworn to or guessed.
+pub type Landing = truth | her_version | elsewhere
 
-pub data Finding { question: Question, answer: Answer, treatment: Treatment, verdict: Verdict }
+pub type Verdict = correct | lapse | planted | guess
 
-fn judge(retelling: [Remark], question: Question, choice: Detail) -> Verdict {
-  claim (result == :correct) == (choice == question.truth)
-  claim (result == :planted)
+pub data Finding {
+  question: Question,
+  answer: Answer,
+  treatment: Treatment,
+  landing: Landing,
+  verdict: Verdict,
+}
+
+fn landing_of(retelling: [Remark], question: Question, choice: Detail) -> Landing {
+  claim (result == :truth) == (choice == question.truth)
+  claim (result == :her_version)
     == (choice != question.truth and was_suggested(retelling, question, choice))
 
-  if choice == question.truth { return :correct }
+  if choice == question.truth { return :truth }
   echo = Remark { beat: question.beat, twist: Twist { role: question.role, detail: choice } }
-  if retelling.has(echo) { :planted } else { :lapse }
+  if retelling.has(echo) { :her_version } else { :elsewhere }
+}
+
+table judge(source: Source, landing: Landing) -> Verdict {
+  :guessed | _            => :guess
+  _        | :truth       => :correct
+  _        | :her_version => :planted
+  _        | :elsewhere   => :lapse
 }
 
 // Pairs each answer with its question, in order.
@@ -32,20 +48,28 @@ pub fn examine(inquiry: Inquiry, answers: [Answer]) -> List<Finding> {
     identical(finding.question, inquiry.questions[i]) and finding.answer == answers[i]
   }
 
+  // An answer is a guess exactly when the witness said so, whatever they picked.
   claim every finding in result {
-    (finding.verdict == :planted)
-      == was_suggested(inquiry.retelling, finding.question, finding.answer.choice)
+    (finding.verdict == :guess) == (finding.answer.source == :guessed)
   }
 
-  // A witness is told that they're right exactly when they say what happened in the play.
+  claim every finding in result {
+    is_hers = was_suggested(inquiry.retelling, finding.question, finding.answer.choice)
+    (finding.landing == :her_version) == is_hers
+      and (finding.verdict == :planted) == (is_hers and finding.answer.source != :guessed)
+  }
+
+  // A witness is told that they're right exactly when they swear to what happened in the play.
   claim every finding in result {
     event = inquiry.play.beats[finding.question.beat].event
-    (finding.verdict == :correct) == plays_role(finding.answer.choice, finding.question.role, event)
+    is_true = plays_role(finding.answer.choice, finding.question.role, event)
+    (finding.landing == :truth) == is_true
+      and (finding.verdict == :correct) == (is_true and finding.answer.source != :guessed)
   }
 
   // She's never blamed for an error unless the remark that the replay quotes has that error in it.
   claim every finding in result {
-    if finding.verdict == :planted {
+    if finding.landing == :her_version {
       finding.treatment == :changed
         and inquiry.remark_on(finding.question.beat)?.twist
           == Twist { role: finding.question.role, detail: finding.answer.choice }
@@ -56,7 +80,7 @@ pub fn examine(inquiry: Inquiry, answers: [Answer]) -> List<Finding> {
   claim every finding in result {
     choice = finding.answer.choice
     if finding.question.choices.has(choice) and is_invented_prop(inquiry.retelling, choice) {
-      finding.verdict == :planted
+      finding.landing == :her_version
     }
   }
 
@@ -74,25 +98,37 @@ pub fn examine(inquiry: Inquiry, answers: [Answer]) -> List<Finding> {
   var findings = List<Finding>()
   for i, answer in answers {
     question = inquiry.questions[i]
-    verdict = judge(inquiry.retelling, question, answer.choice)
-    findings.push(Finding { question, answer, treatment: inquiry.treatment_of(question), verdict })
+    treatment = inquiry.treatment_of(question)
+    landing = landing_of(inquiry.retelling, question, answer.choice)
+    verdict = judge(answer.source, landing)
+    findings.push(Finding { question, answer, treatment, landing, verdict })
   }
 
   findings
 }
 
-// `planted_and_seen` counts the planted memories that the witness says they saw.
-pub data Tally { correct: Int, lapses: Int, planted: Int, planted_and_seen: Int }
+pub data Tally {
+  correct: Int = 0,
+  lapses: Int = 0,
+  planted: Int = 0,
+  guesses: Int = 0,
+  // The planted memories that the witness says they saw.
+  planted_and_seen: Int = 0,
+  guesses_on_her_version: Int = 0,
+}
 
 pub fn tally(findings: [Finding]) -> Tally {
   // Every answer is counted once, so no lapse is blamed on the bystander as well.
-  claim result.correct + result.lapses + result.planted == findings.size
+  claim result.correct + result.lapses + result.planted + result.guesses == findings.size
   claim result.planted == findings.count(finding => finding.verdict == :planted)
   claim result.lapses == findings.count(finding => finding.verdict == :lapse)
+  claim result.guesses == findings.count(finding => finding.verdict == :guess)
   claim result.planted_and_seen
     == findings.count(finding => finding.verdict == :planted and finding.answer.source == :seen)
+  claim result.guesses_on_her_version
+    == findings.count(finding => finding.verdict == :guess and finding.landing == :her_version)
 
-  var counts = Tally { correct: 0, lapses: 0, planted: 0, planted_and_seen: 0 }
+  var counts = Tally {}
   for finding in findings {
     match finding.verdict {
       :correct => counts.correct += 1
@@ -100,6 +136,10 @@ pub fn tally(findings: [Finding]) -> Tally {
       :planted => {
         counts.planted += 1
         if finding.answer.source == :seen { counts.planted_and_seen += 1 }
+      }
+      :guess => {
+        counts.guesses += 1
+        if finding.landing == :her_version { counts.guesses_on_her_version += 1 }
       }
     }
   }

@@ -15,16 +15,20 @@ const gossip: List<Remark> = [
   Remark { beat: 6, twist: Twist { role: :prop, detail: :prop(:boot) } },
 ]
 
-expect judge(gossip, weapon, :prop(:pan)) == :correct
-expect judge(gossip, weapon, :prop(:fish)) == :planted
-expect judge(gossip, weapon, :prop(:broom)) == :lapse
-expect judge([], weapon, :prop(:fish)) == :lapse
-
-test "a false detail from another moment doesn't make an error planted" {
-  expect judge(gossip, weapon, :prop(:boot)) == :lapse
+fn swear_to(retelling: [Remark], question: Question, choice: Detail) -> Verdict {
+  judge(:seen, landing_of(retelling, question, choice))
 }
 
-test "a witness who believes every word has only planted errors" (
+expect swear_to(gossip, weapon, :prop(:pan)) == :correct
+expect swear_to(gossip, weapon, :prop(:fish)) == :planted
+expect swear_to(gossip, weapon, :prop(:broom)) == :lapse
+expect swear_to([], weapon, :prop(:fish)) == :lapse
+
+test "a false detail from another moment doesn't make an error planted" {
+  expect swear_to(gossip, weapon, :prop(:boot)) == :lapse
+}
+
+test "a witness who believes every word has only planted errors, unless they're guessing" (
   bill: Bill,
   case_number: Int,
   source: Source,
@@ -35,7 +39,11 @@ test "a witness who believes every word has only planted errors" (
   })
 
   planted = bill.group_size
-  planted_and_seen = if source == :seen { planted } else { 0 }
-  expect tally(examine(inquiry, answers))
-    == Tally { correct: 2 * planted, lapses: 0, planted, planted_and_seen }
+  expected = match source {
+    :seen => Tally { correct: 2 * planted, planted, planted_and_seen: planted }
+    :heard => Tally { correct: 2 * planted, planted }
+    :guessed => Tally { guesses: 3 * planted, guesses_on_her_version: planted }
+  }
+
+  expect tally(examine(inquiry, answers)) == expected
 }

@@ -7,26 +7,35 @@ import ../motion/frame { Frame, as_seen }
 import ../rules/event { Role }
 import ../rules/inquiry { Treatment }
 import ../rules/troupe { Detail }
-import ../rules/verdict { Finding, Source, Verdict }
+import ../rules/verdict { Finding, Landing, Source }
 import ../rules/wording { Sentence, ask, gossip, narrate }
 import ../session
 
 // This is slower than any show.
 const beat_seconds = 3.4
 
-table explanation(verdict: Verdict, source: Source, treatment: Treatment) -> Str {
-  :planted | :seen  | _         => "A planted memory. She made that up, and you say you saw it with your own eyes."
-  :planted | :heard | _         => "A planted memory. You took her word for it, though you knew it was hearsay."
-  :lapse   | :seen  | :left_out => "An ordinary lapse. That isn’t what happened, and she skipped this moment."
-  :lapse   | :heard | :left_out => "An ordinary lapse. You put it down to hearsay, but she skipped this moment."
-  :lapse   | :seen  | _         => "An ordinary lapse. That isn’t what happened, and it isn’t her version either."
-  :lapse   | :heard | _         => "An ordinary lapse. You put it down to hearsay, but that isn’t her version."
-  :correct | :seen  | :changed  => "Right. She told you otherwise, and you trusted your own eyes."
-  :correct | :seen  | :repeated => "Right, and this time so was she."
-  :correct | :seen  | :left_out => "Right, and all your own work."
-  :correct | :heard | :changed  => "Right, though you put it down to hearsay. She told it differently."
-  :correct | :heard | :repeated => "Right. You did hear it, and it was there on the stage as well."
-  :correct | :heard | :left_out => "Right, though you put it down to hearsay. She skipped this moment."
+table explanation(landing: Landing, source: Source, treatment: Treatment) -> Str {
+  :her_version | :seen    | _         => "A planted memory. She made that up, and you say you saw it with your own eyes."
+  :her_version | :heard   | _         => "A planted memory. You took her word for it, though you knew it was hearsay."
+  :elsewhere   | :seen    | :left_out => "An ordinary lapse. That isn’t what happened, and she skipped this moment."
+  :elsewhere   | :heard   | :left_out => "An ordinary lapse. You put it down to hearsay, but she skipped this moment."
+  :elsewhere   | :seen    | _         => "An ordinary lapse. That isn’t what happened, and it isn’t her version either."
+  :elsewhere   | :heard   | _         => "An ordinary lapse. You put it down to hearsay, but that isn’t her version."
+  :truth       | :seen    | :changed  => "Right. She told you otherwise, and you trusted your own eyes."
+  :truth       | :seen    | :repeated => "Right, and this time so was she."
+  :truth       | :seen    | :left_out => "Right, and all your own work."
+  :truth       | :heard   | :changed  => "Right, though you put it down to hearsay. She told it differently."
+  :truth       | :heard   | :repeated => "Right. You did hear it, and it was there on the stage as well."
+  :truth       | :heard   | :left_out => "Right, though you put it down to hearsay. She skipped this moment."
+  :truth       | :guessed | _         => "A lucky guess."
+  :her_version | :guessed | _         => "A guess, and it landed on her version."
+  :elsewhere   | :guessed | _         => "A guess, and wide of the mark."
+}
+
+table avowal(source: Source) -> Str {
+  :seen    => "I saw it."
+  :heard   => "I only heard it."
+  :guessed => "I’m guessing."
 }
 
 pub view Comparison(finding: Finding) {
@@ -76,13 +85,13 @@ pub view Comparison(finding: Finding) {
           <b>"What you told the constable"</b>
           <p>
             "“It was " <mark>{@answer.choice.phrase()}</mark>
-            if @answer.source == :seen { ". I saw it.”" } else { ". I only heard it.”" }
+            ". {avowal(@answer.source)}”"
           </p>
         </figcaption>
       </figure>
     </div>
     <Hearsay finding={finding}/>
-    <p class="ruling">{explanation(finding.verdict, @answer.source, finding.treatment)}</p>
+    <p class="ruling">{explanation(finding.landing, @answer.source, finding.treatment)}</p>
   </article>
 }
 

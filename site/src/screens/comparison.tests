@@ -93,10 +93,11 @@ fn cites_her(ruling: Str) -> Bool {
   )
 }
 
-test "a ruling cites her account of a moment exactly when she gave one" {
-  (verdict, source, treatment) = (each(Verdict.all), each(Source.all), each(Treatment.all))
+test "a ruling cites her account exactly when she gave one, or for a guess, when it landed there" {
+  (landing, source, treatment) = (each(Landing.all), each(Source.all), each(Treatment.all))
 
-  // `examine` proves that only a changed detail can be planted.
-  if verdict == :planted and treatment != :changed { return }
-  expect cites_her(explanation(verdict, source, treatment)) == (treatment != :left_out)
+  // `examine` proves that only a changed detail has a version of hers to land on.
+  if landing == :her_version and treatment != :changed { return }
+  should_cite = if source == :guessed { landing == :her_version } else { treatment != :left_out }
+  expect cites_her(explanation(landing, source, treatment)) == should_cite
 }

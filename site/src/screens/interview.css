@@ -60,11 +60,13 @@ h2 small {
 }
 .lineup :checked ~ span { background: var(--gold); color: var(--ink) }
 
-.sources { display: grid; grid-template-columns: 1fr 1fr; gap: 0.8rem }
+.sources { display: grid; grid-template-columns: repeat(3, 1fr); gap: 0.8rem }
 .sources button { padding-inline: 0.4rem }
 
 @media (max-width: 64rem) {
   .lineup :global(.likeness) { height: 6rem }
+  .sources { grid-template-columns: 1fr 1fr }
+  .sources button:last-child { grid-column: span 2 }
 }
 
 @media (max-width: 44rem) {

@@ -25,7 +25,7 @@ pub view Interview() {
 view Statement(question: Question, number: Int) {
   var picked: Detail? = none
 
-  fn swear(source: Source) {
+  fn give_answer(source: Source) {
     choice = @picked else return
     session.testify(Answer { choice, source })
   }
@@ -51,17 +51,20 @@ view Statement(question: Question, number: Int) {
     </fieldset>
     <p class="hint" role="status">
       if @picked is none {
-        "Pick one. If you aren’t sure, go with your gut."
+        "Pick one. If you aren’t sure, you can say that you’re guessing."
       } else {
-        "And did you see that yourself, or only hear about it?"
+        "And did you see that yourself, or only hear about it? Or are you guessing?"
       }
     </p>
     <div class="sources">
-      <button class="primary big" disabled={@picked is none} on.click={swear(:seen)}>
+      <button class="primary big" disabled={@picked is none} on.click={give_answer(:seen)}>
         <Icon name={icons.eye}/>"I saw it"
       </button>
-      <button class="primary big" disabled={@picked is none} on.click={swear(:heard)}>
+      <button class="primary big" disabled={@picked is none} on.click={give_answer(:heard)}>
         <Icon name={icons.ear}/>"I only heard it"
+      </button>
+      <button class="primary big" disabled={@picked is none} on.click={give_answer(:guessed)}>
+        <Icon name={icons.dices}/>"I’m guessing"
       </button>
     </div>
   </div>

@@ -42,6 +42,15 @@ test "a source can't be given without an answer, and a double click answers only
   expect not tab.is_checked("Boot") and tab.is_disabled("I saw it")
 }
 
+test "both hints invite a guess, which needs a pick like any answer" {
+  tab = meet_constable()
+  expect tab.is_disabled("I’m guessing") and tab.has_text(css(".hint"), "you’re guessing")
+  tab.click("Boot")
+  expect tab.has_text(css(".hint"), "are you guessing?")
+  tab.click("I’m guessing")
+  expect tab.is_visible("Question 2 of 6") and tab.is_disabled("I’m guessing")
+}
+
 test "a statement that's abandoned isn't carried into the next case" {
   tab = meet_constable()
   tab.click("Boot")
@@ -105,6 +114,6 @@ test "the constable asks who stole the sausages at matinée 3" {
   }
 
   expect thieves == ["Mr. Punch"]
-  expect tab.texts(css(".totals dd")) == ["6", "0", "0"]
+  expect tab.texts(css(".totals dd")) == ["6", "0", "0", "0"]
   expect tab.texts(css(".legend span")) == ["2 right", "2 right", "2 right"]
 }

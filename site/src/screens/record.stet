@@ -14,6 +14,7 @@ fn describe(verdict: Verdict, count: Int) -> Text {
     :correct => "{count} right"
     :lapse => count.with_noun("lapse", "lapses")
     :planted => "{count} planted"
+    :guess => count.with_noun("guess", "guesses")
   }
 }
 

@@ -1,7 +1,7 @@
 import test_tabs { BrowserTab, css, open_tab, wait }
 import ./visits {
-  a_muddle, finish_case, give_answers, hear_her_out, meet_bystander, meet_constable, start_show,
-  the_truth,
+  a_muddle, finish_case, finish_with_one_of_each, give_answers, hear_her_out, meet_bystander,
+  meet_constable, start_show, the_truth,
 }
 
 with test_tabs
@@ -53,7 +53,7 @@ test "the report still comes if the record is damaged, or can't be saved" {
   }
 
   give_answers(tab, a_muddle)
-  expect tab.texts(css(".totals dd")) == ["1", "3", "2"]
+  expect tab.texts(css(".totals dd")) == ["1", "3", "2", "0"]
   expect tab.texts(css(".legend span")) == muddled_record
 }
 
@@ -63,7 +63,7 @@ test "a statement doesn't count if the witness started over and opened the link 
   tab.visit("/?case=7&show=matinee")
   tab.click("Raise the curtain")
   play_to_report(tab, the_truth)
-  expect tab.texts(css(".totals dd")) == ["6", "0", "0"] and tab.count(css("[role=tab]")) == 6
+  expect tab.texts(css(".totals dd")) == ["6", "0", "0", "0"] and tab.count(css("[role=tab]")) == 6
   expect tab.texts(css(".legend span")) == [] and tab.count(css(".bar")) == 0
   expect tab.is_visible(seen_notice) and tab.is_visible(empty_notice)
 }
@@ -152,7 +152,7 @@ test "the show and the report still come if storage is damaged or full before th
   tab.click("Raise the curtain")
   expect not tab.has_text(css("body"), "couldn't be saved")
   play_to_report(tab, a_muddle)
-  expect tab.texts(css(".totals dd")) == ["1", "3", "2"]
+  expect tab.texts(css(".totals dd")) == ["1", "3", "2", "0"]
   expect tab.texts(css(".legend span")) == muddled_record and not tab.is_visible(seen_notice)
   expect tab.has_text(css("body"), "couldn't be saved") == (trouble == "full")
 }
@@ -176,4 +176,10 @@ test "the report says so if an older page, in another tab, has recorded the same
   tab.store(:local, "casebook", old_record)
   give_answers(tab, the_truth)
   expect tab.texts(css(".legend span")) == muddled_record and tab.is_visible(seen_notice)
+}
+
+test "guesses come last in the bars" {
+  tab = finish_with_one_of_each()
+  expect tab.texts(css(".legend span")) == ["1 planted, 1 guess", "1 right, 1 lapse", "2 guesses"]
+  expect tab.count(css(".bar .guess:last-child")) == 2
 }

@@ -12,7 +12,7 @@ h1 { color: var(--gold); font-size: clamp(1.7rem, 4vw, 2.2rem) }
 h1:focus { outline: none }
 hgroup p { margin-top: 0.3rem; color: var(--paper); font-size: 1.1rem }
 
-.totals { display: grid; flex: 1 1 26rem; grid-template-columns: repeat(3, 1fr); gap: 0.6rem }
+.totals { display: grid; flex: 1 1 26rem; grid-template-columns: repeat(4, 1fr); gap: 0.6rem }
 .totals div {
   display: flex;
   flex-direction: column-reverse;

@@ -11,6 +11,7 @@ table verdict_label(verdict: Verdict) -> Str {
   :correct => "Right"
   :lapse   => "Lapse"
   :planted => "Planted"
+  :guess   => "Guess"
 }
 
 fn headline(counts: Tally) -> Text {
@@ -20,6 +21,12 @@ fn headline(counts: Tally) -> Text {
     "You passed on {counts.planted.with_noun("piece", "pieces")} of false gossip."
   } else if counts.lapses > 0 {
     "Your mistakes were all your own."
+  } else if counts.guesses > 0 {
+    if counts.correct == 0 {
+      "You wouldn’t swear to a thing."
+    } else {
+      "Right about all you swore to."
+    }
   } else {
     "A perfect witness."
   }
@@ -36,12 +43,16 @@ pub view Report() {
           "Mrs. Prattle changed {session.bill.group_size} details, and "
           if @counts.planted == 0 { "none" } else { "{@counts.planted}" }
           " of them got into your statement."
+          if @counts.guesses_on_her_version > 0 {
+            " {@counts.guesses_on_her_version.with_noun("guess", "guesses")} landed on her version."
+          }
         </p>
       </hgroup>
       <dl class="totals">
         <div class="correct"><dt>"Right"</dt><dd>{@counts.correct}</dd></div>
         <div class="lapse"><dt>"Ordinary lapses"</dt><dd>{@counts.lapses}</dd></div>
         <div class="planted"><dt>"Planted memories"</dt><dd>{@counts.planted}</dd></div>
+        <div class="guess"><dt>"Guesses"</dt><dd>{@counts.guesses}</dd></div>
       </dl>
     </header>
     <Replay/>

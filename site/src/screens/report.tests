@@ -1,11 +1,12 @@
 import test_tabs { css, wait }
-import ./visits { a_muddle, finish_case, the_truth }
+import ./visits { a_muddle, finish_case, finish_with_one_of_each, her_story, the_truth }
 
 with test_tabs
 
 test "lapses and planted memories are counted apart" {
   tab = finish_case(a_muddle, heard: [6])
-  expect tab.texts(css(".totals div")) == ["Right 1", "Ordinary lapses 3", "Planted memories 2"]
+  expect tab.texts(css(".totals div"))
+    == ["Right 1", "Ordinary lapses 3", "Planted memories 2", "Guesses 0"]
   expect tab.texts(css("[role=tab]"))
     == ["1. Lapse", "2. Lapse", "3. Right", "4. Planted", "5. Lapse", "6. Planted"]
   expect tab.is_visible("You remember seeing 1 invented detail.")
@@ -14,13 +15,14 @@ test "lapses and planted memories are counted apart" {
 
 test "a witness who tells the truth is perfect" {
   tab = finish_case(the_truth)
-  expect tab.texts(css(".totals dd")) == ["6", "0", "0"] and tab.is_visible("A perfect witness.")
+  expect tab.texts(css(".totals dd")) == ["6", "0", "0", "0"]
+    and tab.is_visible("A perfect witness.")
   expect tab.is_visible("Mrs. Prattle changed 2 details, and none of them got into your statement.")
 }
 
 test "her false details aren't planted when they're given for other moments" {
   tab = finish_case(["Fish", "Broom", "The Ghost", "The Ghost", "Blue starry box", "The Doctor"])
-  expect tab.texts(css(".totals dd")) == ["3", "3", "0"]
+  expect tab.texts(css(".totals dd")) == ["3", "3", "0", "0"]
   expect tab.is_visible("Your mistakes were all your own.")
 }
 
@@ -93,4 +95,59 @@ test "a lapse about a moment that she left out isn't compared with her version o
   expect not tab.has_text(css(".ruling"), "her version")
   tab.click("2. Lapse")
   expect tab.has_text(css(".ruling"), "her version")
+}
+
+test "a guess is never right, a lapse or planted, wherever it lands" {
+  tab = finish_with_one_of_each()
+  expect tab.texts(css(".totals dd")) == ["1", "1", "1", "3"]
+  expect tab.texts(css("hgroup > *")) == [
+    "You remember seeing 1 invented detail.",
+    "Mrs. Prattle changed 2 details, and 1 of them got into your statement. 1 guess landed on her version.",
+  ]
+  expect tab.texts(css("[role=tab]"))
+    == ["1. Guess", "2. Right", "3. Lapse", "4. Guess", "5. Guess", "6. Planted"]
+  expect tab.texts(css("[aria-selected=true]")) == ["6. Planted"]
+  guesses = [
+    ("1. Guess", "a fish", "A lucky guess."),
+    ("4. Guess", "the Doctor", "A guess, and it landed on her version."),
+    ("5. Guess", "the red striped box", "A guess, and wide of the mark."),
+  ]
+  for (label, pick, ruling) in guesses {
+    tab.click(label)
+    expect tab.texts(css(".remembered p, .ruling")) == ["“It was {pick}. I’m guessing.”", ruling]
+  }
+
+  wait(3s)
+  expect tab.attribute(css(".real .open"), "data-crate") == "starry"
+  expect tab.attribute(css(".remembered .open"), "data-crate") == "striped"
+}
+
+test "a witness who only guesses gets no credit for being lucky" {
+  tab = finish_case(the_truth, guessed: [1, 2, 3, 4, 5, 6])
+  expect tab.texts(css(".totals dd")) == ["0", "0", "0", "6"]
+  expect tab.texts(css("hgroup > *")) == [
+    "You wouldn’t swear to a thing.",
+    "Mrs. Prattle changed 2 details, and none of them got into your statement.",
+  ]
+  for number in 1..=6 {
+    tab.click("{number}. Guess")
+    expect tab.texts(css(".ruling")) == ["A lucky guess."]
+  }
+}
+
+test "guesses that land on her version are mentioned, but don't spoil what was sworn to" {
+  tab = finish_case(her_story, guessed: [4, 6])
+  expect tab.texts(css(".totals dd")) == ["4", "0", "0", "2"]
+  expect tab.texts(css("hgroup > *")) == [
+    "Right about all you swore to.",
+    "Mrs. Prattle changed 2 details, and none of them got into your statement. 2 guesses landed on her version.",
+  ]
+  expect tab.texts(css("[aria-selected=true]")) == ["1. Right"]
+}
+
+test "one lapse, or one piece of false gossip, takes the headline from five guesses" {
+  lapsed = finish_case(a_muddle, guessed: [2, 3, 4, 5, 6])
+  expect lapsed.texts(css("h1")) == ["Your mistakes were all your own."]
+  misled = finish_case(a_muddle, heard: [6], guessed: [1, 2, 3, 4, 5])
+  expect misled.texts(css("h1")) == ["You passed on 1 piece of false gossip."]
 }

@@ -132,8 +132,9 @@ test "any answer is called planted exactly when it's false and she was seen to s
   }
 
   expect tab.texts(css("[role=tab]")) == labels
-  expect tab.texts(css(".totals dd"))
-    == ["Right", "Lapse", "Planted"].map(verdict => "{labels.count(it => it.ends_with(verdict))}")
+  expect tab.texts(css(".totals dd")) == ["Right", "Lapse", "Planted", "Guess"].map(
+    verdict => "{labels.count(it => it.ends_with(verdict))}"
+  )
 }
 
 fn wrong_answer_to(question: Question) -> Detail {

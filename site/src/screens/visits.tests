@@ -45,20 +45,34 @@ pub fn meet_constable(bill: Bill = :matinee, case_number: Int = 7) -> BrowserTab
 
 pub const the_truth = ["Fish", "Broom", "The Doctor", "Judy", "Blue starry box", "Judy"]
 
+// The truth, but with her versions as the fourth answer and the sixth.
+pub const her_story = ["Fish", "Broom", "The Doctor", "The Doctor", "Blue starry box", "The Ghost"]
+
 // Two lapses, a right answer, a planted memory, another lapse and another planted memory. The Ghost
 // would be a lapse as the third answer, but is planted as the sixth.
 pub const a_muddle = ["Boot", "Carrot", "The Doctor", "The Doctor", "Red striped box", "The Ghost"]
 
-// The witness says that they saw everything, apart from the questions that `heard` lists by number.
-pub fn give_answers(tab: BrowserTab, choices: [Str], heard: [Int] = []) {
+// The witness says that they saw everything, apart from the questions that are listed by number.
+pub fn give_answers(tab: BrowserTab, choices: [Str], heard: [Int] = [], guessed: [Int] = []) {
   for i, choice in choices {
     tab.click(choice)
-    tab.click(if heard.has(i + 1) { "I only heard it" } else { "I saw it" })
+    if guessed.has(i + 1) {
+      tab.click("I’m guessing")
+    } else {
+      tab.click(if heard.has(i + 1) { "I only heard it" } else { "I saw it" })
+    }
   }
 }
 
-pub fn finish_case(choices: [Str], heard: [Int] = []) -> BrowserTab {
+pub fn finish_case(choices: [Str], heard: [Int] = [], guessed: [Int] = []) -> BrowserTab {
   tab = meet_constable()
-  give_answers(tab, choices, heard: heard)
+  give_answers(tab, choices, heard: heard, guessed: guessed)
   tab
+}
+
+// A lucky guess, a right answer, a lapse that's put down to hearsay, a guess that lands on her
+// version, a guess that's wide of the mark and a planted memory.
+pub fn finish_with_one_of_each() -> BrowserTab {
+  choices = ["Fish", "Broom", "Judy", "The Doctor", "Red striped box", "The Ghost"]
+  finish_case(choices, heard: [3], guessed: [1, 4, 5])
 }
