@@ -2,9 +2,10 @@
 import json { Json }
 import ./bill { Bill }
 import ./inquiry { Treatment }
-import ./verdict { Finding, Verdict }
+import ./verdict { Finding, Source, Verdict }
 
-data Mark { treatment: Treatment, verdict: Verdict }
+// An older page didn't save how the witness knew.
+data Mark { treatment: Treatment, verdict: Verdict, source: Source? = none }
 
 data Entry {
   bill: Bill,
@@ -23,7 +24,7 @@ Entry is Json
 pub Casebook is Json
 
 pub fn Casebook.new() -> Casebook {
-  // With the claims on `add`, these fix what `has_case` and `count` say after any run of cases.
+  // With the claims on `add`, these fix what the record says after any run of cases.
   claim every bill: Bill {
     every case_number: Int { not result.has_case(bill, case_number) }
   }
@@ -32,10 +33,20 @@ pub fn Casebook.new() -> Casebook {
     every verdict: Verdict { result.count(treatment, verdict) == 0 }
   }
 
+  claim every source: Source {
+    every verdict: Verdict { result.count_sworn(source, verdict) == 0 }
+  }
+
+  claim result.case_count() == 0 and result.older_case_count() == 0
+
   Casebook { entries: [] }
 }
 
 pub fn Casebook.case_count(self) -> Int { @entries.size }
+
+pub fn Casebook.older_case_count(self) -> Int {
+  @entries.count(entry => entry.marks.any(mark => mark.source is none))
+}
 
 pub fn Casebook.has_case(self, bill: Bill, case_number: Int) -> Bool {
   @entries.any(entry => entry.bill == bill and entry.case_number == case_number)
@@ -62,6 +73,22 @@ pub fn Casebook.add(
     }
   }
 
+  // Each answer that was sworn to is also counted under how the witness said that they knew.
+  claim if succeeds {
+    every source: Source {
+      every verdict: Verdict {
+        added = findings.count(
+          it => it.answer.source == source and it.verdict == verdict and verdict != :guess
+        )
+        @count_sworn(source, verdict) == (old self).count_sworn(source, verdict) + added
+      }
+    }
+  }
+
+  // The new case never passes for an older one, even if it's nothing but guesses.
+  claim if succeeds { @case_count() == (old self).case_count() + 1 }
+  claim @older_case_count() == (old self).older_case_count()
+
   // No other case is marked as tried, or is forgotten.
   claim every other_bill: Bill {
     every other_number: Int {
@@ -73,7 +100,7 @@ pub fn Casebook.add(
   if not is_first_viewing or @has_case(bill, case_number) { fail SeenBefore {} }
   marks = findings
     .filter(it => it.verdict != :guess)
-    .map(it => Mark { treatment: it.treatment, verdict: it.verdict })
+    .map(it => Mark { treatment: it.treatment, verdict: it.verdict, source: it.answer.source })
   guesses = findings.filter(it => it.verdict == :guess).map(it => it.treatment)
   @entries.push(Entry { bill, case_number, marks, guesses })
 }
@@ -83,5 +110,11 @@ pub fn Casebook.count(self, treatment: Treatment, verdict: Verdict) -> Int {
     return @entries.sum(entry => entry.guesses.count(it => it == treatment))
   }
 
-  @entries.sum(entry => entry.marks.count(mark => mark == Mark { treatment, verdict }))
+  @entries.sum(
+    entry => entry.marks.count(mark => mark.treatment == treatment and mark.verdict == verdict)
+  )
+}
+
+pub fn Casebook.count_sworn(self, source: Source, verdict: Verdict) -> Int {
+  @entries.sum(entry => entry.marks.count(it => it.source == source and it.verdict == verdict))
 }

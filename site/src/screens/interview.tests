@@ -115,5 +115,5 @@ test "the constable asks who stole the sausages at matinée 3" {
 
   expect thieves == ["Mr. Punch"]
   expect tab.texts(css(".totals dd")) == ["6", "0", "0", "0"]
-  expect tab.texts(css(".legend span")) == ["2 right", "2 right", "2 right"]
+  expect tab.texts(css(".legend span")) == ["2 right", "2 right", "2 right", "6 right", "None yet"]
 }

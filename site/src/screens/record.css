@@ -7,7 +7,7 @@
 }
 .bars, aside { display: grid; align-content: start; gap: 0.9rem }
 h2 { color: var(--gold); font-size: 1.6rem }
-.no-cases { color: var(--dusk); font-style: italic }
+.no-cases, .older { color: var(--dusk); font-style: italic }
 
 .legend {
   display: flex;
@@ -19,3 +19,4 @@ h2 { color: var(--gold); font-size: 1.6rem }
 .legend span { color: var(--dusk) }
 .bar { display: flex; gap: 3px; height: 1.2rem; margin-top: 0.2rem }
 .bar div { border-radius: 4px; background: var(--verdict) }
+.bar:not(:has(div)) { border: 1px dashed #7d6485; border-radius: 4px }

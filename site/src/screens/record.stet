@@ -1,7 +1,7 @@
 // Shows whether the witness does worse on the details that the bystander changed.
 import ../rules/casebook { Casebook }
 import ../rules/inquiry { Treatment }
-import ../rules/verdict { Verdict }
+import ../rules/verdict { Source, Verdict }
 
 table heading(treatment: Treatment) -> Str {
   :changed  => "When she changed a detail"
@@ -11,11 +11,19 @@ table heading(treatment: Treatment) -> Str {
 
 fn describe(verdict: Verdict, count: Int) -> Text {
   match verdict {
-    :correct => "{count} right"
+    :correct => "{count.with_commas()} right"
     :lapse => count.with_noun("lapse", "lapses")
-    :planted => "{count} planted"
+    :planted => "{count.with_commas()} planted"
     :guess => count.with_noun("guess", "guesses")
   }
+}
+
+fn counts_when(casebook: Casebook, treatment: Treatment) -> List<Int> {
+  Verdict.all.map(verdict => casebook.count(treatment, verdict))
+}
+
+fn counts_sworn(casebook: Casebook, source: Source) -> List<Int> {
+  Verdict.all.map(verdict => casebook.count_sworn(source, verdict))
 }
 
 pub view Record(casebook: Casebook, has_counted: Bool) {
@@ -28,7 +36,17 @@ pub view Record(casebook: Casebook, has_counted: Bool) {
       if casebook.case_count() == 0 {
         <p class="no-cases">"No case has counted yet."</p>
       } else {
-        for treatment in Treatment.all { <Bar casebook={casebook} treatment={treatment}/> }
+        for treatment in Treatment.all {
+          <Bar label={heading(treatment)} counts={counts_when(casebook, treatment)}/>
+        }
+        <Bar label="When you said you saw it" counts={counts_sworn(casebook, :seen)}/>
+        <Bar label="When you said you only heard it" counts={counts_sworn(casebook, :heard)}/>
+        older = casebook.older_case_count()
+        if older > 0 {
+          <p class="older">
+            "{older.with_noun("older case is", "older cases are")} only in the first three bars."
+          </p>
+        }
       }
     </div>
     <aside>
@@ -44,16 +62,20 @@ pub view Record(casebook: Casebook, has_counted: Bool) {
   </section>
 }
 
-view Bar(casebook: Casebook, treatment: Treatment) {
-  live verdicts = Verdict.all.filter(verdict => casebook.count(treatment, verdict) > 0)
-  live summary =
-    @verdicts.map(verdict => describe(verdict, casebook.count(treatment, verdict))).join(", ")
+// There's a count for each verdict, in order.
+view Bar(label: Str, counts: [Int]) {
+  live verdicts = Verdict.all.filter(verdict => counts[Int(verdict)] > 0)
+  live summary = @verdicts.map(verdict => describe(verdict, counts[Int(verdict)])).join(", ")
 
   <div>
-    <p class="legend"><strong>{heading(treatment)}</strong> <span>{@summary}</span></p>
+    <p class="legend">
+      <strong>{label}</strong> <span>
+        if @verdicts.is_empty() { "None yet" } else { {@summary} }
+      </span>
+    </p>
     <div class="bar">
       for verdict in @verdicts {
-        <div class="{verdict.name}" style.flex-grow={casebook.count(treatment, verdict)}></div>
+        <div class="{verdict.name}" style.flex-grow={counts[Int(verdict)]}></div>
       }
     </div>
   </div>

@@ -6,7 +6,15 @@ import ./visits {
 
 with test_tabs
 
-const muddled_record: List<Text> = ["2 planted", "1 right, 1 lapse", "2 lapses"]
+const muddled_record: List<Text> = [
+  "2 planted",
+  "1 right, 1 lapse",
+  "2 lapses",
+  "1 right, 3 lapses, 2 planted",
+  "None yet",
+]
+
+const true_record: List<Text> = ["2 right", "2 right", "2 right", "6 right", "None yet"]
 const seen_notice = "You’ve seen this show before, so this statement isn’t in your record."
 const empty_notice = "No case has counted yet."
 
@@ -40,8 +48,14 @@ test "a case that another tab finishes meanwhile is added in" {
   )
   give_answers(tab, a_muddle)
   expect tab.is_visible("Your record, over 2 cases")
-  expect tab.texts(css(".legend span")) == ["1 right, 3 planted", "1 right, 1 lapse", "2 lapses"]
-  expect tab.attribute(css(".bar .planted"), "style") == "flex-grow: 3;"
+  expect tab.texts(css(".legend span")) == [
+    "1 right, 3 planted",
+    "1 right, 1 lapse",
+    "2 lapses",
+    "1 right, 3 lapses, 2 planted",
+    "None yet",
+  ]
+  expect tab.attribute(css(".bars > div:first-of-type .planted"), "style") == "flex-grow: 3;"
 }
 
 test "the report still comes if the record is damaged, or can't be saved" {
@@ -73,7 +87,7 @@ test "neither a playbill nor another show with the same number uses a case up" {
   start_show(:evening).close()
   tab = finish_case(the_truth)
   expect tab.is_visible("Your record, over 1 case")
-  expect tab.texts(css(".legend span")) == ["2 right", "2 right", "2 right"]
+  expect tab.texts(css(".legend span")) == true_record
   expect not tab.is_visible(seen_notice) and not tab.is_visible(empty_notice)
 }
 
@@ -97,10 +111,14 @@ const old_record = `{"entries":[{"bill":"matinee","case_number":7,"marks":[`
   + `{"treatment":"repeated","verdict":"correct"},{"treatment":"changed","verdict":"planted"},`
   + `{"treatment":"left_out","verdict":"lapse"},{"treatment":"changed","verdict":"planted"}]}]}`
 
+const old_bars: List<Text> = ["2 planted", "1 right, 1 lapse", "2 lapses", "None yet", "None yet"]
+const one_older = "1 older case is only in the first three bars."
+
 test "an old record still opens, and its cases count as seen" {
   open_tab("/").store(:local, "casebook", old_record)
   tab = finish_case(the_truth)
-  expect tab.texts(css(".legend span")) == muddled_record and tab.is_visible(seen_notice)
+  expect tab.texts(css(".legend span")) == old_bars and tab.is_visible(seen_notice)
+  expect tab.is_visible(one_older)
 }
 
 test "a statement counts exactly when no earlier visit raised the curtain, however that one ended" {
@@ -129,7 +147,7 @@ test "a statement counts exactly when no earlier visit raised the curtain, howev
   tab.click("Raise the curtain")
   play_to_report(tab, the_truth)
   bars: List<Text> = match step {
-    "Playbill" => ["2 right", "2 right", "2 right"]
+    "Playbill" => true_record
     "Replay" => muddled_record
     else => []
   }
@@ -175,11 +193,58 @@ test "the report says so if an older page, in another tab, has recorded the same
   tab = meet_constable()
   tab.store(:local, "casebook", old_record)
   give_answers(tab, the_truth)
-  expect tab.texts(css(".legend span")) == muddled_record and tab.is_visible(seen_notice)
+  expect tab.texts(css(".legend span")) == old_bars and tab.is_visible(seen_notice)
 }
 
-test "guesses come last in the bars" {
+const one_of_each_record: List<Text> = [
+  "1 planted, 1 guess", "1 right, 1 lapse", "2 guesses", "1 right, 1 planted", "1 lapse",
+]
+
+test "guesses come last in the first three bars, and stay out of the other two" {
   tab = finish_with_one_of_each()
-  expect tab.texts(css(".legend span")) == ["1 planted, 1 guess", "1 right, 1 lapse", "2 guesses"]
+  expect tab.texts(css(".legend span")) == one_of_each_record
+  expect tab.texts(css(".legend strong")) == [
+    "When she changed a detail",
+    "When she told it truly",
+    "When she left it out",
+    "When you said you saw it",
+    "When you said you only heard it",
+  ]
   expect tab.count(css(".bar .guess:last-child")) == 2
+}
+
+test "a case that's all guesses leaves two bars empty, and isn't taken for an older one" {
+  tab = finish_case(the_truth, guessed: [1, 2, 3, 4, 5, 6])
+  expect tab.texts(css(".legend span"))
+    == ["2 guesses", "2 guesses", "2 guesses", "None yet", "None yet"]
+  expect tab.count(css(".older")) == 0
+}
+
+// At matinée 3 she changes the second detail to Judy, and the fourth to the striped box.
+fn take_her_word_for_the_box(tab: BrowserTab) {
+  choices = ["Fish", "Mr. Punch", "The Clown", "Red striped box", "Judy", "Mr. Punch"]
+  give_answers(tab, choices, heard: [4])
+}
+
+test "what was seen and heard adds up over cases" {
+  finish_with_one_of_each().close()
+  tab = meet_constable(:matinee, 3)
+  take_her_word_for_the_box(tab)
+  expect tab.texts(css(".legend span"))[3..] == ["6 right, 1 planted", "1 lapse, 1 planted"]
+}
+
+test "an older case keeps its counts beside a new one, in the first three bars only" {
+  open_tab("/").store(:local, "casebook", old_record)
+  tab = meet_constable(:matinee, 3)
+  take_her_word_for_the_box(tab)
+  expect tab.is_visible("Your record, over 2 cases") and tab.texts(css(".older")) == [one_older]
+  expect tab.texts(css(".legend span"))
+    == ["1 right, 3 planted", "3 right, 1 lapse", "2 right, 2 lapses", "5 right", "1 planted"]
+}
+
+test "two older cases are spoken of in the plural" {
+  tab = finish_case(the_truth)
+  gala = `{"bill":"gala","case_number":1,"marks":[{"treatment":"changed","verdict":"lapse"}]},`
+  tab.store(:local, "casebook", old_record.replace(`"entries":[`, `"entries":[` + gala))
+  expect tab.texts(css(".older")) == ["2 older cases are only in the first three bars."]
 }
