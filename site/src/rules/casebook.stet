@@ -2,6 +2,7 @@
 import json { Json }
 import ./bill { Bill }
 import ./inquiry { Treatment }
+import ./luck { Miss }
 import ./verdict { Finding, Source, Verdict }
 
 // An older page didn't save how the witness knew.
@@ -14,6 +15,7 @@ data Entry {
   // couldn't read one here, and would start the whole record afresh.
   marks: List<Mark>,
   guesses: List<Treatment> = [],
+  misses: List<Miss> = [],
 }
 
 pub type Casebook { entries: List<Entry> }
@@ -37,7 +39,7 @@ pub fn Casebook.new() -> Casebook {
     every verdict: Verdict { result.count_sworn(source, verdict) == 0 }
   }
 
-  claim result.case_count() == 0 and result.older_case_count() == 0
+  claim result.case_count() == 0 and result.older_case_count() == 0 and result.misses().is_empty()
 
   Casebook { entries: [] }
 }
@@ -85,6 +87,16 @@ pub fn Casebook.add(
     }
   }
 
+  // Every wrong pick on a detail that she changed is a miss, whether it was guessed or sworn to.
+  claim if succeeds {
+    missed = findings.filter(it => it.treatment == :changed and it.landing != :truth)
+    @misses()
+      == (old self).misses() + missed.map(it => Miss {
+        lineup_size: it.question.choices.size,
+        is_her_version: it.landing == :her_version,
+      })
+  }
+
   // The new case never passes for an older one, even if it's nothing but guesses.
   claim if succeeds { @case_count() == (old self).case_count() + 1 }
   claim @older_case_count() == (old self).older_case_count()
@@ -102,7 +114,12 @@ pub fn Casebook.add(
     .filter(it => it.verdict != :guess)
     .map(it => Mark { treatment: it.treatment, verdict: it.verdict, source: it.answer.source })
   guesses = findings.filter(it => it.verdict == :guess).map(it => it.treatment)
-  @entries.push(Entry { bill, case_number, marks, guesses })
+  misses = findings.filter(it => it.treatment == :changed and it.landing != :truth).map(it => Miss {
+    lineup_size: it.question.choices.size,
+    is_her_version: it.landing == :her_version,
+  })
+
+  @entries.push(Entry { bill, case_number, marks, guesses, misses })
 }
 
 pub fn Casebook.count(self, treatment: Treatment, verdict: Verdict) -> Int {
@@ -118,3 +135,5 @@ pub fn Casebook.count(self, treatment: Treatment, verdict: Verdict) -> Int {
 pub fn Casebook.count_sworn(self, source: Source, verdict: Verdict) -> Int {
   @entries.sum(entry => entry.marks.count(it => it.source == source and it.verdict == verdict))
 }
+
+pub fn Casebook.misses(self) -> List<Miss> { @entries.flat_map(entry => entry.misses) }

@@ -11,12 +11,12 @@ OldMark is Json
 OldEntry is Json
 OldCasebook is Json
 
-test "any older record keeps its counts, and has nothing seen, heard or guessed" (
+test "any older record keeps its counts, and has nothing seen, heard, guessed or missed" (
   saved: OldCasebook,
 ) {
   book = json.decode<Casebook>(json.encode(saved))
   marks = saved.entries.flat_map(entry => entry.marks)
-  expect book.case_count() == saved.entries.size
+  expect book.case_count() == saved.entries.size and book.misses().is_empty()
   for verdict in Verdict.all {
     for source in Source.all { expect book.count_sworn(source, verdict) == 0 }
     for treatment in Treatment.all {

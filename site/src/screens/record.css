@@ -8,6 +8,8 @@
 .bars, aside { display: grid; align-content: start; gap: 0.9rem }
 h2 { color: var(--gold); font-size: 1.6rem }
 .no-cases, .older { color: var(--dusk); font-style: italic }
+.luck { max-width: none; padding: 0.7rem 1rem; border-radius: 10px; background: #3a2343 }
+.luck strong { color: var(--gold) }
 
 .legend {
   display: flex;

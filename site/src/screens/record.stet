@@ -1,6 +1,7 @@
 // Shows whether the witness does worse on the details that the bystander changed.
 import ../rules/casebook { Casebook }
 import ../rules/inquiry { Treatment }
+import ../rules/luck { Miss, her_version_count, is_beyond_luck, tenths_by_luck }
 import ../rules/verdict { Source, Verdict }
 
 table heading(treatment: Treatment) -> Str {
@@ -41,6 +42,7 @@ pub view Record(casebook: Casebook, has_counted: Bool) {
         }
         <Bar label="When you said you saw it" counts={counts_sworn(casebook, :seen)}/>
         <Bar label="When you said you only heard it" counts={counts_sworn(casebook, :heard)}/>
+        <Luck misses={casebook.misses()}/>
         older = casebook.older_case_count()
         if older > 0 {
           <p class="older">
@@ -56,7 +58,7 @@ pub view Record(casebook: Casebook, has_counted: Bool) {
         <em>"misinformation effect"</em> "."
       </p>
       <p>
-        "A plain guess can land on Mrs. Prattle’s version too, so one case proves little. Play a few, and compare the top bar with the bottom one."
+        "A plain guess can land on Mrs. Prattle’s version too, so one case proves little. Play a few, and see the comparison with luck, under the bars. It says whether your misses land on her version more often than luck can explain."
       </p>
     </aside>
   </section>
@@ -79,4 +81,20 @@ view Bar(label: Str, counts: [Int]) {
       }
     </div>
   </div>
+}
+
+view Luck(misses: [Miss]) {
+  <p class="luck">
+    if misses.is_empty() {
+      "No misses to compare with luck yet."
+    } else {
+      times = her_version_count(misses).with_noun("time", "times")
+      tenths = tenths_by_luck(misses)
+      "When you missed a detail that she’d changed, you picked her version {times} out of {misses.size.with_commas()}. "
+      "Luck alone would give {(tenths / 10).with_commas()}.{tenths % 10}. "
+      <strong>
+        if is_beyond_luck(misses) { "She’s getting to you." } else { "That could still be luck." }
+      </strong>
+    }
+  </p>
 }

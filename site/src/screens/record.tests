@@ -118,7 +118,7 @@ test "an old record still opens, and its cases count as seen" {
   open_tab("/").store(:local, "casebook", old_record)
   tab = finish_case(the_truth)
   expect tab.texts(css(".legend span")) == old_bars and tab.is_visible(seen_notice)
-  expect tab.is_visible(one_older)
+  expect tab.is_visible(one_older) and tab.texts(css(".luck")) == [no_misses]
 }
 
 test "a statement counts exactly when no earlier visit raised the curtain, however that one ended" {
@@ -200,6 +200,14 @@ const one_of_each_record: List<Text> = [
   "1 planted, 1 guess", "1 right, 1 lapse", "2 guesses", "1 right, 1 planted", "1 lapse",
 ]
 
+const could_be_luck = "That could still be luck."
+const getting_to_you = "She’s getting to you."
+const no_misses = "No misses to compare with luck yet."
+
+fn luck_line(picked: Str, by_luck: Str, conclusion: Str) -> Text {
+  "When you missed a detail that she’d changed, you picked her version {picked}. Luck alone would give {by_luck}. {conclusion}"
+}
+
 test "guesses come last in the first three bars, and stay out of the other two" {
   tab = finish_with_one_of_each()
   expect tab.texts(css(".legend span")) == one_of_each_record
@@ -211,13 +219,14 @@ test "guesses come last in the first three bars, and stay out of the other two" 
     "When you said you only heard it",
   ]
   expect tab.count(css(".bar .guess:last-child")) == 2
+  expect tab.texts(css(".luck")) == [luck_line("2 times out of 2", "0.7", could_be_luck)]
 }
 
 test "a case that's all guesses leaves two bars empty, and isn't taken for an older one" {
   tab = finish_case(the_truth, guessed: [1, 2, 3, 4, 5, 6])
   expect tab.texts(css(".legend span"))
     == ["2 guesses", "2 guesses", "2 guesses", "None yet", "None yet"]
-  expect tab.count(css(".older")) == 0
+  expect tab.count(css(".older")) == 0 and tab.texts(css(".luck")) == [no_misses]
 }
 
 // At matinée 3 she changes the second detail to Judy, and the fourth to the striped box.
@@ -226,11 +235,12 @@ fn take_her_word_for_the_box(tab: BrowserTab) {
   give_answers(tab, choices, heard: [4])
 }
 
-test "what was seen and heard adds up over cases" {
+test "what was seen, heard and missed adds up over cases" {
   finish_with_one_of_each().close()
   tab = meet_constable(:matinee, 3)
   take_her_word_for_the_box(tab)
   expect tab.texts(css(".legend span"))[3..] == ["6 right, 1 planted", "1 lapse, 1 planted"]
+  expect tab.texts(css(".luck")) == [luck_line("3 times out of 3", "1.2", could_be_luck)]
 }
 
 test "an older case keeps its counts beside a new one, in the first three bars only" {
@@ -240,6 +250,7 @@ test "an older case keeps its counts beside a new one, in the first three bars o
   expect tab.is_visible("Your record, over 2 cases") and tab.texts(css(".older")) == [one_older]
   expect tab.texts(css(".legend span"))
     == ["1 right, 3 planted", "3 right, 1 lapse", "2 right, 2 lapses", "5 right", "1 planted"]
+  expect tab.texts(css(".luck")) == [luck_line("1 time out of 1", "0.5", could_be_luck)]
 }
 
 test "two older cases are spoken of in the plural" {
@@ -247,4 +258,15 @@ test "two older cases are spoken of in the plural" {
   gala = `{"bill":"gala","case_number":1,"marks":[{"treatment":"changed","verdict":"lapse"}]},`
   tab.store(:local, "casebook", old_record.replace(`"entries":[`, `"entries":[` + gala))
   expect tab.texts(css(".older")) == ["2 older cases are only in the first three bars."]
+}
+
+test "she's getting to you after three hits in line-ups of four, unless another miss goes wide" {
+  finish_with_one_of_each().close()
+  tab = meet_constable(:matinee, 3)
+  (box, expected) = each(
+    ("Blue starry box", luck_line("3 times out of 3", "1.0", getting_to_you)),
+    ("Yellow spotted box", luck_line("3 times out of 4", "1.5", could_be_luck)),
+  )
+  give_answers(tab, ["Fish", "Judy", "The Clown", box, "Judy", "Mr. Punch"])
+  expect tab.texts(css(".luck")) == [expected]
 }
