@@ -49,6 +49,18 @@ fieldset { margin: 0; padding: 0; border: 0 }
   color-scheme: light;
 }
 
+.casebook {
+  width: 62rem;
+  max-width: calc(100vw - 1.5rem);
+  padding: clamp(1rem, 3vw, 1.8rem);
+  border: 3px solid var(--gold);
+  border-radius: 14px;
+  background: #1a1024;
+  color: var(--paper);
+}
+.casebook :global(.record) { margin-top: 0.6rem; padding-top: 0; border-top: 0 }
+.close { display: flex; margin-inline-start: auto }
+
 @media (prefers-reduced-motion: no-preference) {
   .booth :global([data-puppet]) { animation: bob 0.9s ease-in-out infinite alternate }
   .booth :global([data-puppet]:nth-child(even)) { animation-delay: -0.9s }

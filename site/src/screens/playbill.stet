@@ -1,10 +1,15 @@
 // The first screen, which introduces the cast and offers the three shows.
+import icons { Icon }
+import widgets/dialog
 import ../art/theater { Theater }
 import ../motion/poster { poster }
 import ../rules/bill { Bill }
 import ../session
+import ./record { Record }
 
 pub view Playbill() {
+  var is_record_open = false
+
   live cast = session.inquiry.play.cast
 
   <section class="playbill">
@@ -30,11 +35,28 @@ pub view Playbill() {
       <button class="primary big" autofocus on.click={session.raise_curtain()}>
         "Raise the curtain"
       </button>
+      if session.casebook.case_count() > 0 {
+        <button class="big" aria-haspopup="dialog" on.click={@is_record_open = true}>
+          "Your record"
+        </button>
+      }
     </div>
     <p class="hint">
       "Watch a very short farce. Hear a bystander retell it. Then tell the constable what you saw."
     </p>
   </section>
+  if @is_record_open {
+    <dialog.Dialog
+      class="casebook"
+      aria-label="Your record so far"
+      on.close={@is_record_open = false}
+    >
+      <button class="close" on.click={@is_record_open = false}>
+        <Icon name={icons.x}/>"Close"
+      </button>
+      <Record casebook={session.casebook}/>
+    </dialog.Dialog>
+  }
 }
 
 view Ticket(bill: Bill) {

@@ -27,11 +27,11 @@ fn counts_sworn(casebook: Casebook, source: Source) -> List<Int> {
   Verdict.all.map(verdict => casebook.count_sworn(source, verdict))
 }
 
-pub view Record(casebook: Casebook, has_counted: Bool) {
+pub view Record(casebook: Casebook, was_seen_before: Bool = false) {
   <section class="record">
     <div class="bars">
       <h2>"Your record, over {casebook.case_count().with_noun("case", "cases")}"</h2>
-      if not has_counted {
+      if was_seen_before {
         <p>"You’ve seen this show before, so this statement isn’t in your record."</p>
       }
       if casebook.case_count() == 0 {

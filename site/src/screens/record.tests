@@ -1,7 +1,8 @@
+import json
 import test_tabs { BrowserTab, css, open_tab, wait }
 import ./visits {
-  a_muddle, finish_case, finish_with_one_of_each, give_answers, hear_her_out, meet_bystander,
-  meet_constable, start_show, the_truth,
+  a_muddle, finish_case, finish_with_one_of_each, give_answers, hear_her_out, her_story,
+  meet_bystander, meet_constable, start_show, the_truth,
 }
 
 with test_tabs
@@ -19,11 +20,15 @@ const seen_notice = "You’ve seen this show before, so this statement isn’t i
 const empty_notice = "No case has counted yet."
 
 // Takes a tab whose curtain has risen.
-fn play_to_report(tab: BrowserTab, choices: [Str]) {
+fn play_to_constable(tab: BrowserTab) {
   tab.set_frame_rate(5)
   wait(40s)
   hear_her_out(tab)
   tab.click("Face the constable")
+}
+
+fn play_to_report(tab: BrowserTab, choices: [Str]) {
+  play_to_constable(tab)
   give_answers(tab, choices)
 }
 
@@ -251,6 +256,11 @@ test "an older case keeps its counts beside a new one, in the first three bars o
   expect tab.texts(css(".legend span"))
     == ["1 right, 3 planted", "3 right, 1 lapse", "2 right, 2 lapses", "5 right", "1 planted"]
   expect tab.texts(css(".luck")) == [luck_line("1 time out of 1", "0.5", could_be_luck)]
+
+  in_report = tab.texts(css(".record"))
+  tab.reload()
+  tab.click("Your record")
+  expect tab.texts(css(".record")) == in_report
 }
 
 test "two older cases are spoken of in the plural" {
@@ -269,4 +279,102 @@ test "she's getting to you after three hits in line-ups of four, unless another 
   )
   give_answers(tab, ["Fish", "Judy", "The Clown", box, "Judy", "Mr. Punch"])
   expect tab.texts(css(".luck")) == [expected]
+}
+
+test "the playbill opens the record once a case has counted, and that uses nothing up" {
+  set_time_limit(120s)
+  expect not open_tab("/?case=7").is_visible("Your record")
+  finish_with_one_of_each().close()
+  tab = finish_case(her_story, guessed: [4, 6])
+  expect tab.is_visible("Right about all you swore to.") and tab.is_visible(seen_notice)
+  expect tab.texts(css(".totals dd")) == ["4", "0", "0", "2"]
+
+  tab.visit("/?case=3&show=matinee")
+  tab.click("Your record")
+  expect tab.texts(css(".legend span")) == one_of_each_record and not tab.is_visible(seen_notice)
+  expect tab.texts(css(".luck")) == [luck_line("2 times out of 2", "0.7", could_be_luck)]
+  tab.click("Close")
+  expect tab.count(css(".record")) == 0 and tab.is_visible("Case no. 3")
+
+  tab.click("Raise the curtain")
+  play_to_constable(tab)
+  take_her_word_for_the_box(tab)
+  expect tab.texts(css(".legend span"))[3..] == ["6 right, 1 planted", "1 lapse, 1 planted"]
+  expect tab.texts(css(".luck")) == [luck_line("3 times out of 3", "1.2", could_be_luck)]
+}
+
+test "the playbill's record forgets a second viewing, and keeps the show that was chosen" {
+  finish_case(a_muddle).close()
+  tab = finish_case(the_truth)
+  tab.click("Take another case")
+  tab.click("Gala night")
+  case_number = tab.texts(css(".case-number"))
+  tab.click("Your record")
+  expect tab.texts(css(".legend span")) == muddled_record and not tab.is_visible(seen_notice)
+  tab.click("Close")
+  expect tab.is_checked("Gala night") and tab.texts(css(".case-number")) == case_number
+}
+
+test "guessing and the playbill's record work by keyboard, and fit a phone" {
+  set_time_limit(120s)
+  tab = meet_constable()
+  tab.resize(390, 800)
+  for _ in 0..6 {
+    for key in ["tab", "space", "tab", "tab", "tab"] { tab.press(key) }
+    expect tab.is_focused("I’m guessing")
+      and not tab.overflows_horizontally(css("html, .sources button"))
+    tab.press("enter")
+  }
+
+  expect tab.texts(css(".totals dd")) == ["0", "0", "0", "6"]
+  expect not tab.overflows_horizontally(css("html, .totals div"))
+  tab.reload()
+  tab.press("tab")
+  for closing_key in ["escape", "enter"] {
+    tab.press("enter")
+    box = tab.bounding_box(css("dialog"))
+    expect box.x >= 0.0 and box.x + box.width <= 390.0
+    expect tab.is_focused("Close") and not tab.overflows_horizontally(css("dialog"))
+    tab.press(closing_key)
+    expect tab.count(css("dialog")) == 0 and tab.is_focused("Your record")
+  }
+}
+
+// A saved record of 1,000 galas, each with three misses in line-ups of four and one in a line-up of
+// three. The first `hits` of them landed on her version.
+fn thousand_galas(hits: Int) -> Text {
+  entries = List.filled_by(1_000, gala => {
+    var marks = List<Text>(), misses = List<Text>()
+    for i in 0..4 {
+      is_hit = 4 * gala + i < hits
+      verdict = if is_hit { "planted" } else { "lapse" }
+      marks.push(json.fill(`{"treatment":"changed","verdict":?,"source":"seen"}`, verdict))
+      marks.push(`{"treatment":"repeated","verdict":"correct","source":"heard"}`)
+      marks.push(`{"treatment":"left_out","verdict":"correct","source":"seen"}`)
+      size = if i == 3 { 3 } else { 4 }
+      misses.push(json.fill(`{"lineup_size":?,"is_her_version":?}`, size, is_hit))
+    }
+
+    `{"bill":"gala","case_number":`
+      + "{gala + 1}"
+      + `,"marks":[`
+      + marks.join(",")
+      + `],"misses":[`
+      + misses.join(",")
+      + `]}`
+  })
+
+  `{"entries":[` + entries.join(",") + `]}`
+}
+
+test "a record of 1,000 galas tells 1,550 picks of her version from 1,551" {
+  set_time_limit(120s)
+  (hits, expected) = each(
+    (1_550, luck_line("1,550 times out of 4,000", "1,500.0", could_be_luck)),
+    (1_551, luck_line("1,551 times out of 4,000", "1,500.0", getting_to_you)),
+  )
+  tab = open_tab("/")
+  tab.store(:local, "casebook", thousand_galas(hits))
+  tab.click("Your record")
+  expect tab.is_visible("Your record, over 1,000 cases") and tab.texts(css(".luck")) == [expected]
 }
