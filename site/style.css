@@ -69,8 +69,9 @@ html, body { background: #1a1024 }
 }
 .shout.whisper { fill: var(--paper); font-size: 36px; font-weight: 400 }
 
-button:where(:not(.primary, .ghost, [role=tab])) { background: #563a60 }
-button:where(:not(.primary, .ghost, [role=tab]):hover) { background: #6b4a77 }
+/* Stet's own notices are outside the house, and their buttons keep their own colors. */
+:where(.house) button:where(:not(.primary, .ghost, [role=tab])) { background: #563a60 }
+:where(.house) button:where(:not(.primary, .ghost, [role=tab]):hover) { background: #6b4a77 }
 button.primary {
   border-color: transparent;
   background: var(--gold);

@@ -30,11 +30,15 @@ fn counts_sworn(casebook: Casebook, source: Source) -> List<Int> {
 pub view Record(casebook: Casebook, was_seen_before: Bool = false) {
   <section class="record">
     <div class="bars">
-      <h2>"Your record, over {casebook.case_count().with_noun("case", "cases")}"</h2>
+      cases = casebook.case_count()
+      <h2>
+        "Your record"
+        if cases > 0 { ", over {cases.with_noun("case", "cases")}" }
+      </h2>
       if was_seen_before {
         <p>"You’ve seen this show before, so this statement isn’t in your record."</p>
       }
-      if casebook.case_count() == 0 {
+      if cases == 0 {
         <p class="no-cases">"No case has counted yet."</p>
       } else {
         for treatment in Treatment.all {

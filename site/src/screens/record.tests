@@ -85,6 +85,7 @@ test "a statement doesn't count if the witness started over and opened the link 
   expect tab.texts(css(".totals dd")) == ["6", "0", "0", "0"] and tab.count(css("[role=tab]")) == 6
   expect tab.texts(css(".legend span")) == [] and tab.count(css(".bar")) == 0
   expect tab.is_visible(seen_notice) and tab.is_visible(empty_notice)
+  expect tab.texts(css(".bars > *")) == ["Your record", seen_notice, empty_notice]
 }
 
 test "neither a playbill nor another show with the same number uses a case up" {
@@ -178,6 +179,10 @@ test "the show and the report still come if storage is damaged or full before th
   expect tab.texts(css(".totals dd")) == ["1", "3", "2", "0"]
   expect tab.texts(css(".legend span")) == muddled_record and not tab.is_visible(seen_notice)
   expect tab.has_text(css("body"), "couldn't be saved") == (trouble == "full")
+
+  // In the house, the notice's button would be painted purple behind its dark text.
+  expect tab.is_visible("Dismiss") == (trouble == "full")
+    and not tab.has_text(css(".house"), "Dismiss")
 }
 
 test "a second viewing is still known for one if the record is damaged, or storage has filled up" {
