@@ -137,3 +137,31 @@ pub fn Casebook.count_sworn(self, source: Source, verdict: Verdict) -> Int {
 }
 
 pub fn Casebook.misses(self) -> List<Miss> { @entries.flat_map(entry => entry.misses) }
+
+// An older page saved only a treatment and a verdict for each answer. Wherever such a case is in
+// the record, it adds those to the first three bars, and adds no guess, source or miss.
+pub proof fn older_case_keeps_just_its_counts(without: Casebook, book: Casebook, place: Int) {
+  require 0 <= place < book.entries.size and without.entries == book.entries.without(place)
+
+  spec older = book.entries[place]
+
+  require older.guesses.is_empty() and older.misses.is_empty()
+  require older.marks.size > 0
+    and every mark in older.marks { mark.source is none and mark.verdict != :guess }
+
+  claim every treatment: Treatment {
+    every verdict: Verdict {
+      kept = older.marks.count(it => it.treatment == treatment and it.verdict == verdict)
+      book.count(treatment, verdict) == without.count(treatment, verdict) + kept
+    }
+  }
+
+  claim every source: Source {
+    every verdict: Verdict {
+      book.count_sworn(source, verdict) == without.count_sworn(source, verdict)
+    }
+  }
+
+  claim book.misses() == without.misses()
+  claim book.older_case_count() == without.older_case_count() + 1
+}

@@ -99,6 +99,15 @@ pub fn examine(inquiry: Inquiry, answers: [Answer]) -> List<Finding> {
   for i, answer in answers {
     question = inquiry.questions[i]
     treatment = inquiry.treatment_of(question)
+
+    // Naming the detail that she suggested saves the prover a long search for it.
+    prove if inquiry.remark_on(question.beat)?.twist is some(twist) {
+      was_suggested(inquiry.retelling, question, twist.detail)
+    }
+
+    prove (treatment == :changed)
+      == any detail: Detail { was_suggested(inquiry.retelling, question, detail) }
+
     landing = landing_of(inquiry.retelling, question, answer.choice)
     verdict = judge(answer.source, landing)
     findings.push(Finding { question, answer, treatment, landing, verdict })
