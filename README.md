@@ -28,6 +28,7 @@ The page is HTML and SVG, and is written in Stet, whose pages are experimental. 
 - A screen reader gets the show at the same pace as anyone, which at a gala is a sentence every 1.8 seconds.
 - The page knows of an earlier viewing only if the browser kept it. If storage was full then, or has since been damaged or cleared, the next viewing may pass for the first. The report comes either way.
 - The comparison with luck takes all wrong choices to be equally tempting.
+- If a tab is still running the page from before guesses, and finishes a case, it saves the record in the older form. Every case keeps its sworn answers in the first three bars, but guesses, misses and what was seen or heard are lost.
 
 ## The rules that it keeps
 
@@ -49,25 +50,35 @@ The proofs cover calls that return, and all but one are about the code in site/s
 - *Proved:* Every case asks it exactly once, and the questions come in the order of events.
 - *Only tested:* Over many cases, she changes, repeats and leaves out the theft about equally often.
 
-**An error counts as planted only when it matches a false detail in the retelling.** It has to match in the same role and at the same moment. If she says that the Ghost stole the sausages, and you say that the Ghost threw the fish, that's a lapse. So that nobody is blamed for her inventions, a prop that she invented is offered only where choosing it counts as planted. In any other line-up, a prop that she didn't invent takes its place.
+**An error counts as planted only when it matches a false detail in the retelling.** It has to match in the same role and at the same moment. If she says that the Ghost stole the sausages, and you say that the Ghost threw the fish, that's a lapse. So that nobody is blamed for her inventions, a prop that she invented is offered only where swearing to it counts as planted. In any other line-up, a prop that she didn't invent takes its place.
 
-- *Proved:* An answer is judged planted exactly when it matches a detail that she changed. Every detail that she changes is false, is asked about, and is in that question's line-up. She tells of no moment twice, so the remark that's looked up for the replay is the one that planted the error. A detail is counted as changed or left out exactly when it was. An answer is judged right exactly when it's what happened. The totals count each answer once, under its own verdict.
-- *Proved:* A prop that she invented has no part in the show. No line-up offers one, unless choosing it there is judged planted.
+- *Proved:* An answer is judged planted exactly when it isn't a guess, and matches a detail that she changed. Every detail that she changes is false, is asked about, and is in that question's line-up. She tells of no moment twice, so the remark that's looked up for the replay is the one that planted the error. A detail is counted as changed or left out exactly when it was. An answer is judged right exactly when it isn't a guess, and is what happened.
+- *Proved:* A prop that she invented has no part in the show. No line-up offers one, unless swearing to it there is judged planted.
 - *Proved:* You can't reach the constable until you've replied often enough for her to make every remark, at two to a reply. No answer is taken before then, and you can't reach the report until every question has one. No step changes the play or an earlier answer.
 - *Only tested:* Her sentences say those false details and no others, and all of them are shown, even if you press each reply twice. The page shows the screen for the step that you've reached. The report shows the verdicts and totals that were worked out, beside the right moments, and a replay of who got a prop runs until they have it.
 
 **Every answer counts exactly once, as right, a lapse, planted or a guess.** It's a guess exactly when the witness said so, whatever they picked.
 
+- *Proved:* An answer is judged a guess exactly when it was given as one. It's lucky exactly when it's what happened, and lands on her version exactly when it matches a detail that she changed. The totals count each answer once, under its own verdict, and so does the record. The record also counts each sworn answer once, as seen or heard.
+- *Only tested:* Each button gives the answer that it names. The headline, the rulings and the bars say what was worked out.
+
 **The record says "She’s getting to you." exactly when luck would do as well less than 1 time in 20.** A miss is a wrong pick, guessed or sworn, on a detail that she changed. By luck, it lands on her version one time in three, or one in two in a line-up of three. The chance is worked out exactly, over all the record's misses.
 
+- *Proved:* A statement that counts adds each of its misses to the record, with the size of its line-up, and adds no others. Any list of misses is called beyond luck exactly when fewer than 1 in 20 of the ways to pick wrongly would pick her version at least as often. What luck alone would give is right to the nearest tenth.
+- *Only tested:* The record shows those figures, and the sentence that goes with them. A line-up offers no choice twice, which the odds take for granted.
+- *Measured once, by hand:* A record of 1,000 galas with 4,000 misses opens in about a tenth of a second.
+
 **An older case keeps all its counts, and is never taken as seen, heard or guessed.** That's one that was saved before the page took guesses. It's in the first three bars, and stays out of the other two and the misses.
+
+- *Proved:* A case that has only what the older page saved adds its counts to the first three bars, is counted as older, and adds no guess, no miss and nothing seen or heard. Adding a new case loses none of those counts, and the new one is never counted as older.
+- *Only tested:* What the older page saved is read as just such a case.
 
 **A statement made after a second viewing never changes the record.**
 
 - *Proved:* Your record and your list of viewings start empty. A viewing is called the first exactly when its case is in neither. It's then on the list, and no other case is added or forgotten. No later step changes what it was called. Adding a statement counts each answer once if its viewing was the first and its case isn't in the record, and otherwise changes nothing.
-- *Only tested:* The page adds a viewing whenever the curtain rises, and passes on what it was called. The list and the record are saved, and tabs share them. Showing the record is only tested too, as are the controls.
+- *Only tested:* The page adds a viewing whenever the curtain rises, and passes on what it was called. The list and the record are saved, and tabs share them. Showing the record is only tested too, as are the controls, and that opening it from the playbill uses nothing up.
 
-*Checked at run time:* A step that's taken out of turn, such as an answer during the show, panics. The generator panics if a plot gets stuck, if Mrs. Prattle has no believable lie, or if she leaves too few props to fill a line-up. No proof says that a case has all its questions, or a blackout. Instead, test/every_case.stet generates all 299,997 cases, and checks that each has its blackout, its questions, its full line-ups and its false details.
+*Checked at run time:* A step that's taken out of turn, such as an answer during the show, panics, and so does recording a miss whose line-up isn't of three or four. The generator panics if a plot gets stuck, if Mrs. Prattle has no believable lie, or if she leaves too few props to fill a line-up. No proof says that a case has all its questions, or a blackout. Instead, test/every_case.stet generates all 299,997 cases, and checks that each has its blackout, its questions, its full line-ups and its false details.
 
 ### How far the tests go
 
@@ -88,4 +99,4 @@ The page has been tried only in Chromium. A test plays a case with the sound on,
 | screens/ | The screens, each with its styles and its page tests. |
 | session.stet | The case in hand, and the saved record. |
 
-It uses Stet's look, icons, tabs and toasts. It leaves out extra/data_table, since the answers are shown as pairs of animations and the record as three bars, so there's no table. It leaves out widgets/shortcuts, since each screen has only a few native controls, which the keyboard already reaches.
+It uses Stet's look, icons, dialog, tabs and toasts. It leaves out extra/data_table, since the answers are shown as pairs of animations and the record as five bars, so there's no table. It leaves out widgets/shortcuts, since each screen has only a few native controls, which the keyboard already reaches.
