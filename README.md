@@ -3,15 +3,17 @@
 Watch a sausage theft, hear a slightly false retelling, and find out which invented details you now remember seeing.
 
 1. **Watch** a generated Punch and Judy farce, at one of three speeds. It lasts under 40 seconds.
-2. **Listen** to Mrs. Prattle retell it. Of the details that you'll be asked about, she changes a third, repeats a third and leaves out a third.
+2. **Listen** to Mrs. Prattle retell it. Of the details that you'll be asked about, she changes a third, repeats a third and leaves out a third. Until she says goodbye, you can make your excuses, and go straight to the constable.
 3. **Testify.** Pick each answer from the constable's line-up, and say whether you saw it, only heard it or are guessing.
 4. **Replay.** Each answer is acted out beside the real moment, and counted as right, an ordinary lapse, a planted memory or a guess. You can also see the whole show with the lights on, and send the same case to a friend.
+
+If you make your excuses, her retelling is just what she had said by then. A lie that she never told plants nothing, so a detail that she hadn't reached counts as left out, in the report and in your record. The questions and line-ups are the same, with one exception, which is under Limits.
 
 Your results are kept in the browser. A statement counts toward them only if it follows the first raising of that case's curtain there, whichever tab finishes first. A case is its number and its show together, and looking at its playbill uses nothing up. A later viewing gets a full report, which says that it wasn't counted. Any case that's in your record counts as seen.
 
 Your record has three bars for what she did with a detail, and two for whether you said you saw it or only heard it. It also compares your misses with luck. It's at the foot of each report, and once a case has counted, the playbill opens it too, which uses nothing up.
 
-Once the curtain has risen, a reload abandons the case and gives you a fresh one, even if you came by a link. Mrs. Prattle ignores a reply that comes within half a second of the last. Sound is off until you turn it on.
+Once the curtain has risen, a reload abandons the case and gives you a fresh one, even if you came by a link. Mrs. Prattle ignores a reply, or your excuses, within half a second of the last reply. Sound is off until you turn it on.
 
 The page is HTML and SVG, and is written in Stet, whose pages are experimental. It needs Node 22.15 or later to run, and some of its tests need Chromium.
 
@@ -22,7 +24,8 @@ The page is HTML and SVG, and is written in Stet, whose pages are experimental. 
 
 ## Limits
 
-- "Left out" means that she skips the moment. She may still name its answer at another.
+- "Left out" means that she skips the moment, or that you left before she reached it. She may still name its answer at another.
+- In a few cases, such as matinée 122, she invents the same prop for two moments. If you make your excuses between the two, another prop takes its place in the second line-up. Otherwise you could be blamed for picking her invention.
 - Her story may contradict itself. A witness who catches her out has earned it.
 - A reload or Start over drops an unfinished statement without asking.
 - A screen reader gets the show at the same pace as anyone, which at a gala is a sentence every 1.8 seconds.
