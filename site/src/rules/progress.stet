@@ -1,7 +1,7 @@
 // How far a witness has got with one case. Only the steps here can move them on, so no screen can
 // leave a phase out, or have their answers judged against another play.
 import ./bill { Bill }
-import ./inquiry { Inquiry }
+import ./inquiry { Inquiry, is_cut_from }
 import ./verdict { Answer }
 
 pub type Phase = playbill | show | gossip | interview | report
@@ -19,7 +19,7 @@ pub type Progress {
   pub readonly replies: Int = 0,
   pub readonly answers: List<Answer> = [],
 }
-  // Nobody meets the constable until the bystander has made every remark.
+  // Nobody meets the constable with a retelling that has a remark which they didn't hear.
   claim if @phase is :playbill | :show { @replies == 0 }
   claim if @phase is :interview | :report {
     @replies * remarks_per_speech >= @inquiry.retelling.size
@@ -63,6 +63,21 @@ pub fn Progress.reply(edit self) {
     or identical(self, Progress { ..old self, phase: :interview })
 
   if @has_heard_her_out() { @phase = :interview } else { @replies += 1 }
+}
+
+pub fn Progress.make_excuses(edit self) {
+  require @phase == :gossip
+
+  // This always leads to the first question, with every question still to come.
+  claim identical(self, Progress { ..old self, phase: :interview, inquiry: @inquiry })
+  claim @answers.is_empty() and 0 < @inquiry.questions.size == old @inquiry.questions.size
+
+  // The witness is judged on every remark that they heard, and on no other.
+  spec heard = min((old @replies) * remarks_per_speech, old @inquiry.retelling.size)
+  claim is_cut_from(@inquiry, old @inquiry, heard)
+
+  @inquiry = @inquiry.cut_short(min(@replies * remarks_per_speech, @inquiry.retelling.size))
+  @phase = :interview
 }
 
 pub fn Progress.testify(edit self, answer: Answer) {
