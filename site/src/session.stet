@@ -62,6 +62,11 @@ pub fn reply() {
   if @phase == :interview { change_scene() }
 }
 
+pub fn make_excuses() {
+  @progress.make_excuses()
+  change_scene()
+}
+
 pub fn testify(answer: Answer) {
   @progress.testify(answer)
   if @phase == :report { close_case() }

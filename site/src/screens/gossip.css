@@ -1,5 +1,11 @@
 .conversation { display: grid; gap: 1rem }
-.conversation button { min-width: 12.5rem }
+.conversation .transport { flex-wrap: wrap; row-gap: 0.6rem }
+
+/* The width is fixed, so that the reply stays under the pointer as its words change, and when the
+   excuses go. */
+.responses { display: flex; gap: 0.5rem; width: 23.5rem }
+.responses .primary { flex: 1 }
+.responses .ghost { height: auto }
 
 .log {
   display: flex;
@@ -19,4 +25,9 @@
   border-radius: 1rem 1rem 0.2rem;
   background: #563a60;
   font-style: italic;
+}
+
+@media (max-width: 44rem) {
+  .responses { width: 100% }
+  .responses button.big, .responses .ghost { padding-inline: 0.6rem }
 }

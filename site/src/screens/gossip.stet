@@ -45,6 +45,10 @@ pub view Gossip() {
     await sleep(500ms)
   }
 
+  fn make_excuses() {
+    if not reply.running { session.make_excuses() }
+  }
+
   <section class="encounter" aria-label="A bystander’s account">
     <figure class="portrait">
       <Bystander speech={@latest}/>
@@ -64,9 +68,14 @@ pub view Gossip() {
           max={@speeches.size - 1}
           value={@latest}
         ></progress>
-        <button class="primary big" autofocus on.click={reply()}>
-          if session.has_heard_her_out { "Face the constable" } else { {reply_to(@latest)} }
-        </button>
+        <div class="responses">
+          <button class="primary big" autofocus on.click={reply()}>
+            if session.has_heard_her_out { "Face the constable" } else { {reply_to(@latest)} }
+          </button>
+          if not session.has_heard_her_out {
+            <button class="ghost" on.click={make_excuses()}>"Make your excuses"</button>
+          }
+        </div>
       </div>
     </div>
   </section>

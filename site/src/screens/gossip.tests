@@ -1,5 +1,5 @@
-import test_tabs { css, wait }
-import ./visits { hear_her_out, meet_bystander }
+import test_tabs { css, open_tab, wait }
+import ./visits { give_answers, hear_her_out, meet_bystander, reply_to_her, the_truth }
 
 with test_tabs
 
@@ -49,7 +49,7 @@ test "however a reply is pressed twice, each speech in turn can be read from its
   // This case has one of her longest speeches.
   tab = meet_bystander(:matinee, 1683)
   tab.resize(width, height)
-  reply = css(".conversation button")
+  reply = css(".conversation .primary")
   for speech in speeches_for(Inquiry(:matinee, 1683))[1..] {
     match press {
       "click" => tab.double_click(reply)
@@ -62,5 +62,101 @@ test "however a reply is pressed twice, each speech in turn can be read from its
     top = tab.bounding_box(css(".speech:last-child")).y
     expect top >= tab.bounding_box(css(".log")).y + unreadable_height
     expect 0.0 <= top < F64(height) - 50.0
+  }
+}
+
+const excuses = "Make your excuses"
+
+test "the excuses are there from her greeting until her goodbye, and on no other screen" {
+  tab = open_tab("/?case=7&show=matinee")
+  tab.set_frame_rate(5)
+  expect not tab.is_visible(excuses)
+  tab.click("Raise the curtain")
+  expect not tab.is_visible(excuses)
+  wait(40s)
+  for reply in replies {
+    expect tab.texts(css(".conversation button")) == [reply, excuses]
+    reply_to_her(tab)
+  }
+
+  expect tab.texts(css(".speech:last-child")) == [farewell]
+  expect tab.texts(css(".conversation button")) == ["Face the constable"]
+  tab.click("Face the constable")
+  expect not tab.is_visible(excuses)
+  give_answers(tab, the_truth)
+  expect tab.is_visible("A perfect witness.") and not tab.is_visible(excuses)
+}
+
+test "excuses at her greeting lead to the first question, and are for that visit only" {
+  tab = meet_bystander()
+  tab.click(excuses)
+  expect tab.texts(css(".statement h2 > *"))
+    == ["Question 1 of 6", "What was the Doctor carrying, upon arrival?"]
+  expect tab.texts(css(".lineup label")) == ["Lollipop", "Fish", "Boot", "Frying pan"]
+  expect tab.count(css(".lineup input:checked")) == 0
+
+  tab.click("Start over")
+  tab.click("Raise the curtain")
+  wait(40s)
+  expect tab.texts(css(".speech")) == [greeting]
+  expect tab.texts(css(".conversation button")) == ["Go on…", excuses]
+}
+
+test "excuses are ignored within half a second of a reply" {
+  tab = meet_bystander()
+  tab.click("Go on…")
+  (too_soon, later) = each((200ms, 1s), (490ms, 20ms))
+  wait(too_soon)
+  tab.click(excuses)
+  expect tab.is_visible("You don’t say!")
+  wait(later)
+  expect not tab.is_visible("Question 1 of 6")
+  tab.click(excuses)
+  expect tab.is_visible("Question 1 of 6")
+}
+
+test "pressing Enter again and again still hears her out" {
+  tab = meet_bystander()
+  for speech in speeches_for(Inquiry(:matinee, 7)) {
+    expect tab.texts(css(".speech:last-child")) == [speech]
+    tab.press("enter")
+    wait(1s)
+  }
+
+  expect tab.is_visible("Question 1 of 6")
+}
+
+test "on a phone both buttons are in view, and the excuses are next by Tab" {
+  set_time_limit(120s)
+  tab = meet_bystander(:gala, 1)
+  tab.resize(390, 664)
+  for label in ["Go on…", excuses] {
+    box = tab.bounding_box(label)
+    expect box.x >= 0.0 and box.x + box.width <= 390.0
+    expect box.y >= 0.0 and box.y + box.height <= 664.0
+  }
+
+  expect not tab.overflows_horizontally(css("html"))
+  tab.press("enter")
+  wait(1s)
+  expect tab.texts(css(".reply")) == ["Go on…"]
+  tab.press("tab")
+  expect tab.is_focused(excuses)
+  tab.press("enter")
+  expect tab.is_focused(css(".statement h2"))
+  expect tab.texts(css(".statement h2 > *"))
+    == ["Question 1 of 12", "What was Judy carrying, upon arrival?"]
+}
+
+test "every reply fits beside the excuses, and covers the place where the first one was" {
+  set_time_limit(120s)
+  tab = meet_bystander()
+  tab.resize(each(320, 390, 720, 1280), 800)
+  first = tab.bounding_box("Go on…")
+  for _ in 0..6 {
+    reply_to_her(tab)
+    box = tab.bounding_box(css(".conversation .primary"))
+    expect box.x == first.x and box.y == first.y and box.width >= first.width
+    expect not tab.overflows_horizontally(css("html, .conversation button"))
   }
 }

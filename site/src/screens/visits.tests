@@ -29,11 +29,13 @@ pub fn meet_bystander(bill: Bill = :matinee, case_number: Int = 7) -> BrowserTab
   tab
 }
 
+pub fn reply_to_her(tab: BrowserTab) {
+  tab.click(css(".conversation .primary"))
+  wait(1s)
+}
+
 pub fn hear_her_out(tab: BrowserTab) {
-  while not tab.is_visible("Face the constable") {
-    tab.click(css(".conversation button"))
-    wait(1s)
-  }
+  while not tab.is_visible("Face the constable") { reply_to_her(tab) }
 }
 
 pub fn meet_constable(bill: Bill = :matinee, case_number: Int = 7) -> BrowserTab {
