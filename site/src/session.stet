@@ -67,6 +67,8 @@ pub fn make_excuses() {
   change_scene()
 }
 
+pub fn left_before(beat: Int) -> Bool { @progress.left_before(beat) }
+
 pub fn testify(answer: Answer) {
   @progress.testify(answer)
   if @phase == :report { close_case() }

@@ -17,6 +17,8 @@ pub type Progress {
   // This is settled as the curtain rises, so it doesn't matter which tab finishes first.
   pub readonly is_first_viewing: Bool = false,
   pub readonly replies: Int = 0,
+  // Whether the witness made their excuses while she still had remarks to make.
+  has_cut_her_short: Bool = false,
   pub readonly answers: List<Answer> = [],
 }
   // Nobody meets the constable with a retelling that has a remark which they didn't hear.
@@ -24,6 +26,7 @@ pub type Progress {
   claim if @phase is :interview | :report {
     @replies * remarks_per_speech >= @inquiry.retelling.size
   }
+  claim if @has_cut_her_short { @phase is :interview | :report }
   // Nothing is answered before then, and the report gives nothing away until everything has been.
   claim match @phase {
     :playbill | :show | :gossip => @answers.is_empty()
@@ -69,15 +72,31 @@ pub fn Progress.make_excuses(edit self) {
   require @phase == :gossip
 
   // This always leads to the first question, with every question still to come.
-  claim identical(self, Progress { ..old self, phase: :interview, inquiry: @inquiry })
+  claim identical(self, Progress {
+    ..old self,
+    phase: :interview,
+    inquiry: @inquiry,
+    has_cut_her_short: @has_cut_her_short,
+  })
+
   claim @answers.is_empty() and 0 < @inquiry.questions.size == old @inquiry.questions.size
 
   // The witness is judged on every remark that they heard, and on no other.
   spec heard = min((old @replies) * remarks_per_speech, old @inquiry.retelling.size)
   claim is_cut_from(@inquiry, old @inquiry, heard)
+  claim @has_cut_her_short == (heard < old @inquiry.retelling.size)
 
-  @inquiry = @inquiry.cut_short(min(@replies * remarks_per_speech, @inquiry.retelling.size))
+  // After her last remark, it's just the same as waiting for her goodbye.
+  claim if not @has_cut_her_short { identical(self, Progress { ..old self, phase: :interview }) }
+
+  @has_cut_her_short = @replies * remarks_per_speech < @inquiry.retelling.size
+  if @has_cut_her_short { @inquiry = @inquiry.cut_short(@replies * remarks_per_speech) }
   @phase = :interview
+}
+
+// Whether the witness made their excuses before her story reached this moment.
+pub fn Progress.left_before(self, beat: Int) -> Bool {
+  @has_cut_her_short and @inquiry.retelling.all(remark => remark.beat < beat)
 }
 
 pub fn Progress.testify(edit self, answer: Answer) {

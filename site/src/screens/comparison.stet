@@ -32,6 +32,16 @@ table explanation(landing: Landing, source: Source, treatment: Treatment) -> Str
   :elsewhere   | :guessed | _         => "A guess, and wide of the mark."
 }
 
+// If the witness left before she reached a moment, she can't be said to have skipped it.
+fn ruling(finding: Finding, had_left: Bool) -> Str {
+  match (had_left, finding.landing, finding.answer.source) {
+    (true, :elsewhere, :seen) => "An ordinary lapse. That isn’t what happened, and she never got to this moment."
+    (true, :elsewhere, :heard) => "An ordinary lapse. You put it down to hearsay, but she never got to this moment."
+    (true, :truth, :heard) => "Right, though you put it down to hearsay. She never got to this moment."
+    else => explanation(finding.landing, finding.answer.source, finding.treatment)
+  }
+}
+
 table avowal(source: Source) -> Str {
   :seen    => "I saw it."
   :heard   => "I only heard it."
@@ -91,7 +101,7 @@ pub view Comparison(finding: Finding) {
       </figure>
     </div>
     <Hearsay finding={finding}/>
-    <p class="ruling">{explanation(finding.landing, @answer.source, finding.treatment)}</p>
+    <p class="ruling">{ruling(finding, session.left_before(@question.beat))}</p>
   </article>
 }
 
@@ -106,6 +116,8 @@ view Hearsay(finding: Finding) {
     <b>"What Mrs. Prattle said"</b>
     if session.inquiry.remark_on(finding.question.beat) is some(remark) {
       <p><Marked sentence={gossip(session.inquiry.play, remark)} role={finding.question.role}/></p>
+    } else if session.left_before(finding.question.beat) {
+      <p>"Nothing. You made your excuses before she got this far."</p>
     } else {
       <p>"Nothing. She left this moment out."</p>
     }

@@ -32,17 +32,24 @@ fn headline(counts: Tally) -> Text {
   }
 }
 
+table her_influence(changed: Int, planted: Int) -> Text {
+  0 | _ => "You got away before Mrs. Prattle changed any details."
+  1 | 0 => "Mrs. Prattle changed 1 detail, and it didn’t get into your statement."
+  1 | _ => "Mrs. Prattle changed 1 detail, and it got into your statement."
+  _ | 0 => "Mrs. Prattle changed {changed} details, and none of them got into your statement."
+  _ | _ => "Mrs. Prattle changed {changed} details, and {planted} of them got into your statement."
+}
+
 pub view Report() {
   live counts = tally(session.findings)
+  live changed = session.findings.count(finding => finding.treatment == :changed)
 
   <section class="report">
     <header class="summary">
       <hgroup>
         <h1 tabindex="-1" autofocus>{headline(@counts)}</h1>
         <p>
-          "Mrs. Prattle changed {session.bill.group_size} details, and "
-          if @counts.planted == 0 { "none" } else { "{@counts.planted}" }
-          " of them got into your statement."
+          {her_influence(@changed, @counts.planted)}
           if @counts.guesses_on_her_version > 0 {
             " {@counts.guesses_on_her_version.with_noun("guess", "guesses")} landed on her version."
           }

@@ -1,5 +1,8 @@
 import test_tabs { css, wait }
-import ./visits { a_muddle, finish_case, finish_with_one_of_each, her_story, the_truth }
+import ./visits {
+  a_muddle, finish_case, finish_with_one_of_each, give_answers, her_story, make_excuses_after,
+  the_truth,
+}
 
 with test_tabs
 
@@ -150,4 +153,86 @@ test "one lapse, or one piece of false gossip, takes the headline from five gues
   expect lapsed.texts(css("h1")) == ["Your mistakes were all your own."]
   misled = finish_case(a_muddle, heard: [6], guessed: [1, 2, 3, 4, 5])
   expect misled.texts(css("h1")) == ["You passed on 1 piece of false gossip."]
+}
+
+test "what she said before the witness made their excuses is still planted" {
+  tab = make_excuses_after(3, case_number: 3)
+  choices = ["Fish", "Judy", "The Clown", "Red striped box", "Judy", "Mr. Punch"]
+  give_answers(tab, choices, heard: [4])
+  expect tab.texts(css(".totals dd")) == ["4", "0", "2", "0"]
+  expect tab.texts(css("h1")) == ["You remember seeing 1 invented detail."]
+  expect tab.is_visible("Your record, over 1 case")
+}
+
+// She lies about the theft after three replies, and about the crocodile after five.
+test "a lie that she never told isn't planted, or counted among her changes" {
+  (replies, choices, totals, summary) = each(
+    (0, her_story, "4 2 0 0", "You got away before Mrs. Prattle changed any details."),
+    (2, her_story, "4 2 0 0", "You got away before Mrs. Prattle changed any details."),
+    (3, her_story, "4 1 1 0", "Mrs. Prattle changed 1 detail, and it got into your statement."),
+    (
+      4,
+      the_truth,
+      "6 0 0 0",
+      "Mrs. Prattle changed 1 detail, and it didn’t get into your statement.",
+    ),
+  )
+  tab = make_excuses_after(replies)
+  give_answers(tab, choices)
+  expect tab.texts(css(".totals dd")).join(" ") == totals
+  expect tab.texts(css("hgroup p")) == [summary]
+}
+
+test "a guess can't land on a version that she never told" {
+  tab = make_excuses_after(3)
+  give_answers(tab, her_story, guessed: [4, 6])
+  expect tab.has_text(css("hgroup p"), ". 1 guess landed on her version.")
+  tab.click("6. Guess")
+  expect tab.texts(css(".ruling")) == ["A guess, and wide of the mark."]
+}
+
+test "the replay quotes only what she said, and tells what she skipped from what she never reached" {
+  tab = make_excuses_after(1)
+  give_answers(tab, a_muddle, heard: [3, 6])
+  unreached = "Nothing. You made your excuses before she got this far."
+  expected = [
+    (
+      "1. Lapse",
+      "Nothing. She left this moment out.",
+      "An ordinary lapse. That isn’t what happened, and she skipped this moment.",
+    ),
+    (
+      "2. Lapse",
+      "In comes Mr. Punch, waving a broom about.",
+      "An ordinary lapse. That isn’t what happened, and it isn’t her version either.",
+    ),
+    (
+      "3. Right",
+      unreached,
+      "Right, though you put it down to hearsay. She never got to this moment.",
+    ),
+    (
+      "4. Lapse",
+      unreached,
+      "An ordinary lapse. That isn’t what happened, and she never got to this moment.",
+    ),
+    (
+      "6. Lapse",
+      unreached,
+      "An ordinary lapse. You put it down to hearsay, but she never got to this moment.",
+    ),
+  ]
+  for (label, hearsay, ruling) in expected {
+    tab.click(label)
+    expect tab.texts(css(".hearsay p, .ruling")) == [hearsay, ruling]
+    expect tab.count(css(".invented")) == 0
+  }
+}
+
+// At matinée 122 she's done after five replies, and leaves out the crocodile, who comes last.
+test "an ending that she left out isn't put down to excuses that came after her last remark" {
+  tab = make_excuses_after(5, case_number: 122)
+  give_answers(tab, ["Boot", "The Doctor", "Frying pan", "The Clown", "Judy", "Crown"])
+  tab.click("6. Right")
+  expect tab.texts(css(".hearsay p")) == ["Nothing. She left this moment out."]
 }

@@ -45,6 +45,13 @@ pub fn meet_constable(bill: Bill = :matinee, case_number: Int = 7) -> BrowserTab
   tab
 }
 
+pub fn make_excuses_after(replies: Int, case_number: Int = 7) -> BrowserTab {
+  tab = meet_bystander(:matinee, case_number)
+  for _ in 0..replies { reply_to_her(tab) }
+  tab.click("Make your excuses")
+  tab
+}
+
 pub const the_truth = ["Fish", "Broom", "The Doctor", "Judy", "Blue starry box", "Judy"]
 
 // The truth, but with her versions as the fourth answer and the sixth.
