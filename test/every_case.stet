@@ -3,12 +3,28 @@
 import ../site/src/rules/bill { Bill }
 import ../site/src/rules/inquiry { Inquiry, Treatment, last_case_number }
 
+fn has_full_lineups(inquiry: Inquiry) -> Bool {
+  inquiry.questions.all(
+    asked => Set.of(asked.choices).size == (if asked.role == :crate { 3 } else { 4 })
+  )
+}
+
+// The line-ups depend only on which props she has invented so far, so she's stopped after each.
+fn can_be_cut_short(inquiry: Inquiry) -> Bool {
+  for i, remark in inquiry.retelling {
+    if remark.twist?.role == :prop and not has_full_lineups(inquiry.cut_short(i + 1)) {
+      return false
+    }
+  }
+
+  true
+}
+
 fn is_complete(inquiry: Inquiry, bill: Bill) -> Bool {
   inquiry.play.beats.any(beat => not beat.is_lit and beat.event.transfer() is not none)
     and inquiry.play.stage().place_of(:sausages) == :crocodile
-    and inquiry.questions.all(
-      asked => Set.of(asked.choices).size == (if asked.role == :crate { 3 } else { 4 })
-    )
+    and has_full_lineups(inquiry)
+    and can_be_cut_short(inquiry)
     and Treatment.all.all(treatment => {
       inquiry.questions.count(asked => inquiry.treatment_of(asked) == treatment) == bill.group_size
     })

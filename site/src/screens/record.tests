@@ -2,7 +2,7 @@ import json
 import test_tabs { BrowserTab, css, open_tab, wait }
 import ./visits {
   a_muddle, finish_case, finish_with_one_of_each, give_answers, hear_her_out, her_story,
-  meet_bystander, meet_constable, start_show, the_truth,
+  make_excuses_after, meet_bystander, meet_constable, reply_to_her, start_show, the_truth,
 }
 
 with test_tabs
@@ -343,6 +343,47 @@ test "guessing and the playbill's record work by keyboard, and fit a phone" {
     tab.press(closing_key)
     expect tab.count(css("dialog")) == 0 and tab.is_focused("Your record")
   }
+}
+
+test "a statement counts after excuses, and its link still gives her whole story" {
+  set_time_limit(120s)
+  tab = make_excuses_after(5)
+  give_answers(tab, a_muddle)
+  expect tab.texts(css(".totals dd")) == ["1", "3", "2", "0"]
+  expect tab.texts(css(".legend span")) == muddled_record
+  tab.click("Try this case on a friend")
+  expect (tab.copied() else "").ends_with("?case=7&show=matinee")
+
+  tab.visit("/?case=7&show=matinee")
+  tab.click("Raise the curtain")
+  wait(40s)
+  for _ in 0..6 { reply_to_her(tab) }
+  tab.click("Face the constable")
+  give_answers(tab, the_truth)
+  expect tab.texts(css(".totals dd")) == ["6", "0", "0", "0"] and tab.is_visible(seen_notice)
+  expect tab.texts(css(".legend span")) == muddled_record
+}
+
+test "a detail that she never reached is recorded as left out, and is no miss" {
+  (replies, bars, luck) = each(
+    (0, "None yet / None yet / 1 right, 5 lapses", Text(no_misses)),
+    (
+      3,
+      "1 planted / 1 right, 1 lapse / 3 lapses",
+      luck_line("1 time out of 1", "0.3", could_be_luck),
+    ),
+  )
+  tab = make_excuses_after(replies)
+  give_answers(tab, a_muddle)
+  expect tab.texts(css(".legend span"))[..3].join(" / ") == bars
+  expect tab.texts(css(".luck")) == [luck]
+}
+
+test "excuses don't make a second viewing count" {
+  start_show().close()
+  tab = make_excuses_after(0)
+  give_answers(tab, the_truth)
+  expect tab.is_visible(seen_notice) and tab.is_visible(empty_notice)
 }
 
 // A saved record of 1,000 galas, each with three misses in line-ups of four and one in a line-up of
