@@ -63,6 +63,9 @@ pub fn reply() {
 }
 
 pub fn make_excuses() {
+  // She doesn't go on talking over the constable.
+  claim sound.hush called
+
   @progress.make_excuses()
   change_scene()
 }

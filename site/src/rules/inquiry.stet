@@ -90,7 +90,7 @@ pub fn Inquiry.cut_short(self, remark_count: Int) -> Inquiry {
     questions.push(without_stray_inventions(@play, question, retelling, edit rng))
   }
 
-  Inquiry { play: @play, retelling, questions }
+  Inquiry { play: copy @play, retelling, questions }
 }
 
 // Her story stops early, but the play and the questions are the same. So is every choice, apart

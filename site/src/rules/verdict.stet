@@ -1,6 +1,6 @@
 // Judges a witness's answers, and counts planted memories apart from ordinary lapses and guesses.
 import ./directions { plays_role }
-import ./inquiry { Inquiry, Treatment }
+import ./inquiry { Inquiry, Treatment, is_cut_from }
 import ./question { Question }
 import ./retelling { Remark, Twist, is_invented_prop, was_suggested }
 import ./troupe { Detail }
@@ -114,6 +114,26 @@ pub fn examine(inquiry: Inquiry, answers: [Answer]) -> List<Finding> {
   }
 
   findings
+}
+
+// A witness who left early is never told that they took, or saw through, a lie that they didn't
+// hear. Nor are they blamed for one that they did.
+pub proof fn only_what_was_heard_counts(
+  short: Inquiry,
+  whole: Inquiry,
+  heard: Int,
+  answers: [Answer],
+) {
+  require 0 <= heard <= whole.retelling.size and is_cut_from(short, whole, heard)
+  require answers.size <= short.questions.size
+
+  spec told = whole.retelling[..heard]
+  claim every finding in examine(short, answers) {
+    (finding.landing == :her_version)
+        == was_suggested(told, finding.question, finding.answer.choice)
+      and (finding.treatment == :changed)
+        == any detail: Detail { was_suggested(told, finding.question, detail) }
+  }
 }
 
 pub data Tally {

@@ -35,9 +35,12 @@ table explanation(landing: Landing, source: Source, treatment: Treatment) -> Str
 // If the witness left before she reached a moment, she can't be said to have skipped it.
 fn ruling(finding: Finding, had_left: Bool) -> Str {
   match (had_left, finding.landing, finding.answer.source) {
-    (true, :elsewhere, :seen) => "An ordinary lapse. That isn’t what happened, and she never got to this moment."
-    (true, :elsewhere, :heard) => "An ordinary lapse. You put it down to hearsay, but she never got to this moment."
-    (true, :truth, :heard) => "Right, though you put it down to hearsay. She never got to this moment."
+    (true, :elsewhere, :seen) =>
+      "An ordinary lapse. That isn’t what happened, and she never got to this moment."
+    (true, :elsewhere, :heard) =>
+      "An ordinary lapse. You put it down to hearsay, but she never got to this moment."
+    (true, :truth, :heard) =>
+      "Right, though you put it down to hearsay. She never got to this moment."
     else => explanation(finding.landing, finding.answer.source, finding.treatment)
   }
 }
