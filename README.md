@@ -25,7 +25,7 @@ The page is HTML and SVG, and is written in Stet, whose pages are experimental. 
 ## Limits
 
 - "Left out" means that she skips the moment, or that you left before she reached it. She may still name its answer at another.
-- In a few cases, such as matinée 122, she invents the same prop for two moments. If you make your excuses between the two, another prop takes its place in the second line-up. Otherwise you could be blamed for picking her invention.
+- In a few cases in a hundred, such as matinée 122, she invents the same prop for two moments. If you make your excuses between the two, another prop takes its place in the second line-up. Otherwise you could be blamed for picking her invention.
 - Her story may contradict itself. A witness who catches her out has earned it.
 - A reload or Start over drops an unfinished statement without asking.
 - A screen reader gets the show at the same pace as anyone, which at a gala is a sentence every 1.8 seconds.
@@ -35,7 +35,7 @@ The page is HTML and SVG, and is written in Stet, whose pages are experimental. 
 
 ## The rules that it keeps
 
-The proofs cover calls that return, and all but one are about the code in site/src/rules. None covers what's drawn, or how a sentence is worded. They take the meaning of each event from rules/directions.stet, which says who does what and where each prop goes, and calls none of the code that works those out.
+The proofs cover calls that return, and all but two are about the code in site/src/rules. None covers what's drawn, or how a sentence is worded. They take the meaning of each event from rules/directions.stet, which says who does what and where each prop goes, and calls none of the code that works those out.
 
 **Every prop has exactly one holder or location at each step.** The stage maps each prop to a place, so it has no way to record two places, or none.
 
@@ -57,8 +57,19 @@ The proofs cover calls that return, and all but one are about the code in site/s
 
 - *Proved:* An answer is judged planted exactly when it isn't a guess, and matches a detail that she changed. Every detail that she changes is false, is asked about, and is in that question's line-up. She tells of no moment twice, so the remark that's looked up for the replay is the one that planted the error. A detail is counted as changed or left out exactly when it was. An answer is judged right exactly when it isn't a guess, and is what happened.
 - *Proved:* A prop that she invented has no part in the show. No line-up offers one, unless swearing to it there is judged planted.
-- *Proved:* You can't reach the constable until you've replied often enough for her to make every remark, at two to a reply. No answer is taken before then, and you can't reach the report until every question has one. No step changes the play or an earlier answer.
-- *Only tested:* Her sentences say those false details and no others, and all of them are shown, even if you press each reply twice. The page shows the screen for the step that you've reached. The report shows the verdicts and totals that were worked out, beside the right moments, and a replay of who got a prop runs until they have it.
+- *Proved:* By the time you reach the constable, you've replied often enough for her to make every remark that you're judged on, at two to a reply. No answer is taken before then, and you can't reach the report until every question has one. No step changes the play or an earlier answer.
+- *Only tested:* Her sentences say those false details and no others, and each that she reaches is shown, even if you press each reply twice. The page shows the screen for the step that you've reached. The report shows the verdicts and totals that were worked out, beside the right moments, and a replay of who got a prop runs until they have it.
+
+**Making your excuses always leads to question 1, with nothing answered, and with every question still to come.** The rules above then hold of what she had said.
+
+- *Proved:* It leads there, with the same play and the same questions. Her retelling becomes just the remarks that your replies drew from her. A detail counts as changed, and a pick lands on her version, exactly when one of those remarks has that lie. Each line-up keeps its choices in their places, apart from a prop that she had invented for one moment, and had yet to invent for that one.
+- *Proved, by Stet's experimental model of a page:* The page calls for her voice to stop. No test hears whether it does.
+- *Only tested:* When the button shows, when it's ignored, its place by Tab and its fit on a phone. The report gives the number of details that she had changed, and tells a moment that she skipped from one that she never reached.
+
+**A witness who hears her out gets the report and the record that they did before there were excuses.**
+
+- *Proved:* No reply changes her story or the questions. Excuses after her last remark change nothing in the case either.
+- *Only tested:* The report and the record read as they did.
 
 **Every answer counts exactly once, as right, a lapse, planted or a guess.** It's a guess exactly when the witness said so, whatever they picked.
 
@@ -81,7 +92,7 @@ The proofs cover calls that return, and all but one are about the code in site/s
 - *Proved:* Your record and your list of viewings start empty. A viewing is called the first exactly when its case is in neither. It's then on the list, and no other case is added or forgotten. No later step changes what it was called. Adding a statement counts each answer once if its viewing was the first and its case isn't in the record, and otherwise changes nothing.
 - *Only tested:* The page adds a viewing whenever the curtain rises, and passes on what it was called. The list and the record are saved, and tabs share them. Showing the record is only tested too, as are the controls, and that opening it from the playbill uses nothing up.
 
-*Checked at run time:* A step that's taken out of turn, such as an answer during the show, panics, and so does recording a miss whose line-up isn't of three or four. The generator panics if a plot gets stuck, if Mrs. Prattle has no believable lie, or if she leaves too few props to fill a line-up. No proof says that a case has all its questions, or a blackout. Instead, test/every_case.stet generates all 299,997 cases, and checks that each has its blackout, its questions, its full line-ups and its false details.
+*Checked at run time:* A step that's taken out of turn, such as an answer during the show, panics, and so does recording a miss whose line-up isn't of three or four. The generator panics if a plot gets stuck, if Mrs. Prattle has no believable lie, or if she leaves too few props to fill a line-up. No proof says that a case has all its questions, or a blackout. Instead, test/every_case.stet generates all 299,997 cases, and checks that each has its blackout, its questions, its false details and its full line-ups, which stay full if she's stopped after any prop that she invents.
 
 ### How far the tests go
 
