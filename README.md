@@ -35,7 +35,11 @@ The page is HTML and SVG, and is written in Stet, whose pages are experimental. 
 
 ## The rules that it keeps
 
-The proofs cover calls that return, and all but two are about the code in site/src/rules. None covers what's drawn, or how a sentence is worded. They take the meaning of each event from rules/directions.stet, which says who does what and where each prop goes, and calls none of the code that works those out.
+The proofs are about the game's rules, in site/src/rules, and they share three gaps.
+
+- They stop short of the page. What it draws, says and saves is only tested, and so is that each button takes the right step. Two small proofs about the page are marked below, and rest on Stet's experimental model of one.
+- They don't say that a case can always be made, or that it has a blackout, all its questions or any lies. A script checks that instead, for every case (see "Checked at run time").
+- They trust rules/directions.stet for what each event means: who does what, and where each prop goes. It's written apart from the code that it checks.
 
 **Every prop has exactly one holder or location at each step.** The stage maps each prop to a place, so it has no way to record two places, or none.
 
@@ -44,8 +48,8 @@ The proofs cover calls that return, and all but two are about the code in site/s
 
 **The constable asks only about events that were visible on stage.** Every show has a blackout in which a prop changes hands, so there's always something that he mustn't ask about.
 
-- *Proved:* Every question is about a moment when the lights were on, and no two are about the same one. Its true answer is whoever or whatever played that part, and is among the choices. If that's a puppet, the puppet was in view as the moment began or as it ended, and if it's a prop, a puppet who was in view held it then.
-- *Proved, by Stet's experimental model of a page:* The page takes the step from the show to Mrs. Prattle only after an animation has returned. That the animation is the whole show is only tested.
+- *Proved:* Every question is about a moment when the lights were on, and no two are about the same one. Its true answer is what happened, and is among the choices. If that's a puppet, they were in view as the moment began or ended. If it's a prop, a puppet in view held it then.
+- *Proved of the page:* You reach Mrs. Prattle only after an animation has ended. That it was the whole show is only tested.
 - *Only tested:* Every moment gets its full time with the curtains open, at all three speeds, and none is skipped on a slow machine. Each gag is acted by the right puppets. The true answer is drawn as itself, in the open part of the stage, and isn't covered or outside the window. A blackout draws none of the action, and everyone stands at rest on each side of it. A question's words ask for the part that's judged, and fit just one moment. A line-up has three or four different choices, and its pictures match their labels.
 
 **The constable always asks who stole the sausages.** It's one of his 6, 9 or 12 questions.
@@ -55,44 +59,44 @@ The proofs cover calls that return, and all but two are about the code in site/s
 
 **An error counts as planted only when it matches a false detail in the retelling.** It has to match in the same role and at the same moment. If she says that the Ghost stole the sausages, and you say that the Ghost threw the fish, that's a lapse. So that nobody is blamed for her inventions, a prop that she invented is offered only where swearing to it counts as planted. In any other line-up, a prop that she didn't invent takes its place.
 
-- *Proved:* An answer is judged planted exactly when it isn't a guess, and matches a detail that she changed. Every detail that she changes is false, is asked about, and is in that question's line-up. She tells of no moment twice, so the remark that's looked up for the replay is the one that planted the error. A detail is counted as changed or left out exactly when it was. An answer is judged right exactly when it isn't a guess, and is what happened.
+- *Proved:* An answer is judged planted exactly when it isn't a guess, and matches a detail that she changed. Every detail that she changes is false, is asked about, and is in that question's line-up. She tells of no moment twice, so a planted error comes from just one remark. A detail is counted as changed or left out exactly when it was. An answer is judged right exactly when it isn't a guess, and is what happened.
 - *Proved:* A prop that she invented has no part in the show. No line-up offers one, unless swearing to it there is judged planted.
-- *Proved:* By the time you reach the constable, you've replied often enough for her to make every remark that you're judged on, at two to a reply. No answer is taken before then, and you can't reach the report until every question has one. No step changes the play or an earlier answer.
+- *Proved:* You're judged only on remarks that your replies drew from her, at two to a reply. No answer is taken before you reach the constable, and you can't reach the report until every question has one. No step changes the play or an earlier answer.
 - *Only tested:* Her sentences say those false details and no others, and each that she reaches is shown, even if you press each reply twice. The page shows the screen for the step that you've reached. The report shows the verdicts and totals that were worked out, beside the right moments, and a replay of who got a prop runs until they have it.
 
 **Making your excuses always leads to question 1, with nothing answered, and with every question still to come.** The rules above then hold of what she had said.
 
-- *Proved:* It leads there, with the same play and the same questions. Her retelling becomes just the remarks that your replies drew from her. A detail counts as changed, and a pick lands on her version, exactly when one of those remarks has that lie. Each line-up keeps its choices in their places, apart from a prop that she had invented for one moment, and had yet to invent for that one.
-- *Proved, by Stet's experimental model of a page:* The page calls for her voice to stop. No test hears whether it does.
+- *Proved:* You get there with the same play and the same questions. You're judged against every lie that she had told, and none that she hadn't. The line-ups are the same too, apart from a prop that she invents twice (see Limits).
+- *Proved of the page:* Your excuses run the code that's meant to stop her voice. That it does stop her is neither proved nor tested, and it doesn't if another tab has just turned the sound off (see REVIEWS.md).
 - *Only tested:* When the button shows, when it's ignored, its place by Tab and its fit on a phone. The report gives the number of details that she had changed, and tells a moment that she skipped from one that she never reached.
 
 **A witness who hears her out gets the report and the record that they did before there were excuses.**
 
-- *Proved:* No reply changes her story or the questions. Excuses after her last remark change nothing in the case either.
+- *Proved:* No reply changes her story or the questions. Nor do excuses that come after her last remark.
 - *Only tested:* The report and the record read as they did.
 
 **Every answer counts exactly once, as right, a lapse, planted or a guess.** It's a guess exactly when the witness said so, whatever they picked.
 
-- *Proved:* An answer is judged a guess exactly when it was given as one. It's lucky exactly when it's what happened, and lands on her version exactly when it matches a detail that she changed. The totals count each answer once, under its own verdict, and so does the record. The record also counts each sworn answer once, as seen or heard.
+- *Proved:* An answer is judged a guess exactly when it was given as one. A guess is lucky exactly when it's what happened, and lands on her version exactly when it matches a detail that she changed. The totals count each answer once, under its own verdict, and so does the record. The record also counts each sworn answer once, as seen or heard.
 - *Only tested:* Each button gives the answer that it names. The headline, the rulings and the bars say what was worked out.
 
 **The record says "She’s getting to you." exactly when luck would do as well less than 1 time in 20.** A miss is a wrong pick, guessed or sworn, on a detail that she changed. By luck, it lands on her version one time in three, or one in two in a line-up of three. The chance is worked out exactly, over all the record's misses.
 
-- *Proved:* A statement that counts adds each of its misses to the record, with the size of its line-up, and adds no others. Any list of misses is called beyond luck exactly when fewer than 1 in 20 of the ways to pick wrongly would pick her version at least as often. What luck alone would give is right to the nearest tenth.
+- *Proved:* A statement that counts adds each of its misses to the record, with the size of its line-up, and adds no others. Your misses are judged beyond luck exactly when picking among the wrong choices at random would land on her version that often, or more, less than 1 time in 20. The figure for luck alone is right to the nearest tenth.
 - *Only tested:* The record shows those figures, and the sentence that goes with them. A line-up offers no choice twice, which the odds take for granted.
 - *Measured once, by hand:* A record of 1,000 galas with 4,000 misses opens in about a tenth of a second.
 
 **An older case keeps all its counts, and is never taken as seen, heard or guessed.** That's one that was saved before the page took guesses. It's in the first three bars, and stays out of the other two and the misses.
 
-- *Proved:* A case that has only what the older page saved adds its counts to the first three bars, is counted as older, and adds no guess, no miss and nothing seen or heard. Adding a new case loses none of those counts, and the new one is never counted as older.
-- *Only tested:* What the older page saved is read as just such a case.
+- *Proved:* An older case adds its counts to the first three bars, and adds no guess, no miss and nothing seen or heard. It's included in the number of older cases. Adding a new case loses none of those counts, and leaves that number as it was.
+- *Only tested:* What the older page saved is read back as an older case.
 
-**A statement made after a second viewing never changes the record.**
+**A statement made after a second viewing never changes the record.** Each tab is judged by its own viewing. So the tab that raised the curtain first still counts, even if you've since seen the answers in another.
 
-- *Proved:* Your record and your list of viewings start empty. A viewing is called the first exactly when its case is in neither. It's then on the list, and no other case is added or forgotten. No later step changes what it was called. Adding a statement counts each answer once if its viewing was the first and its case isn't in the record, and otherwise changes nothing.
-- *Only tested:* The page adds a viewing whenever the curtain rises, and passes on what it was called. The list and the record are saved, and tabs share them. Showing the record is only tested too, as are the controls, and that opening it from the playbill uses nothing up.
+- *Proved:* Your record and your list of shows seen both start empty. A viewing is the first exactly when its case is in neither, and no later step changes that. Each viewing puts its case on the list, and adds or removes no other. A statement counts, once, if its viewing was the first and its case isn't yet in the record. Any other changes nothing.
+- *Only tested:* The page notes a viewing whenever the curtain rises, and judges the statement by that viewing. The list and the record are saved, and tabs share them. If the browser loses them, a second viewing can count (see Limits). Showing the record is only tested too, as are the controls, and that opening it from the playbill uses nothing up.
 
-*Checked at run time:* A step that's taken out of turn, such as an answer during the show, panics, and so does recording a miss whose line-up isn't of three or four. The generator panics if a plot gets stuck, if Mrs. Prattle has no believable lie, or if she leaves too few props to fill a line-up. No proof says that a case has all its questions, or a blackout. Instead, test/every_case.stet generates all 299,997 cases, and checks that each has its blackout, its questions, its false details and its full line-ups, which stay full if she's stopped after any prop that she invents.
+*Checked at run time:* A step that's taken out of turn, such as an answer during the show, panics, and so does recording a miss whose line-up isn't of three or four. The generator panics if a plot gets stuck, if Mrs. Prattle has no believable lie, or if she leaves too few props to fill a line-up. So test/every_case.stet generates all 299,997 cases, and checks that each has its blackout, its questions, its false details and its full line-ups, which stay full if she's stopped after any prop that she invents.
 
 ### How far the tests go
 
