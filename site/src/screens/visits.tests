@@ -85,3 +85,20 @@ pub fn finish_with_one_of_each() -> BrowserTab {
   choices = ["Fish", "Broom", "Judy", "The Doctor", "Red striped box", "The Ghost"]
   finish_case(choices, heard: [3], guessed: [1, 4, 5])
 }
+
+// Takes a tab that's at any playbill to the constable's first question, as quickly as can be.
+pub fn hurry_to_constable(tab: BrowserTab) {
+  tab.set_frame_rate(4)
+  tab.click("Raise the curtain")
+  wait(40s)
+  tab.click("Make your excuses")
+}
+
+// The same, and on to the report, by swearing to the first choice in each line-up.
+pub fn hurry_to_report(tab: BrowserTab) {
+  hurry_to_constable(tab)
+  while tab.count(css(".lineup")) > 0 {
+    tab.click(css(".lineup label:first-child input"))
+    tab.click("I saw it")
+  }
+}
