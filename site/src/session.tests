@@ -1,4 +1,5 @@
 // What the browser remembers, when there are several tabs and storage is sometimes full.
+import json { Json }
 import test_tabs { BrowserTab, css, open_tab }
 import ./screens/visits { hurry_to_report }
 
@@ -72,5 +73,52 @@ test "two tabs that take turns after a failed save keep every answer once" {
     expect reload_record(tab) == ["Your record, over 4 cases"]
     words = tab.texts(css(".legend span"))[..3].join(" ")
     expect words.words().list().sum(word => word.to_int() else 0) == 24
+  }
+}
+
+// The record as it's stored, with just what's needed to tell its cases apart.
+data StoredCase { case_number: Int }
+data StoredRecord { entries: List<StoredCase> }
+
+StoredCase is Json
+StoredRecord is Json
+
+fn numbers_in_record(tab: BrowserTab) -> List<Int> {
+  text = tab.stored(:local, "casebook") else return []
+  json.decode<StoredRecord>(text).entries.map(entry => entry.case_number).sorted()
+}
+
+fn number_shown(tab: BrowserTab) -> Int {
+  tab.texts(css(".case-number"))[0].replace("Case no. ", "").to_int() else panic("no case number")
+}
+
+type Side = left | right
+data Turn { side: Side, is_full: Bool, ends_in_reload: Bool }
+
+test "however two tabs take turns, a statement is saved or says that it wasn't, and none is lost" (
+  turns: [Turn; 6],
+) {
+  set_time_limit(120s)
+  tabs = [open_tab("/"), open_tab("/")]
+  var saved = List<Int>(), unsaved = [List<Int>(), List<Int>()]
+  for turn in turns {
+    tab = tabs[Int(turn.side)]
+    edit waiting = unsaved[Int(turn.side)]
+    tab.set_storage_full(turn.is_full)
+    waiting.push(number_shown(tab))
+    hurry_to_report(tab)
+    if not turn.is_full { saved.append(replace(edit waiting, [])) }
+
+    expect numbers_in_record(tab) == saved.sorted()
+    expect tab.is_visible(warning) == turn.is_full
+    expect tab.is_visible(
+      "Your record, over {(saved.size + waiting.size).with_noun("case", "cases")}"
+    )
+    if turn.ends_in_reload {
+      tab.reload()
+      waiting.clear()
+    } else {
+      tab.click("Take another case")
+    }
   }
 }
