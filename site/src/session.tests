@@ -1,5 +1,6 @@
 // What the browser remembers, when there are several tabs and storage is sometimes full.
 import json { Json }
+import random
 import test_tabs { BrowserTab, css, open_tab }
 import ./screens/visits { hurry_to_report }
 
@@ -95,28 +96,57 @@ fn number_shown(tab: BrowserTab) -> Int {
 type Side = left | right
 data Turn { side: Side, is_full: Bool, ends_in_reload: Bool }
 
-test "however two tabs take turns, a statement is saved or says that it wasn't, and none is lost" (
-  turns: [Turn; 6],
-) {
-  set_time_limit(120s)
-  tabs = [open_tab("/"), open_tab("/")]
-  var saved = List<Int>(), unsaved = [List<Int>(), List<Int>()]
-  for turn in turns {
-    tab = tabs[Int(turn.side)]
-    edit waiting = unsaved[Int(turn.side)]
-    tab.set_storage_full(turn.is_full)
-    waiting.push(number_shown(tab))
-    hurry_to_report(tab)
-    if not turn.is_full { saved.append(replace(edit waiting, [])) }
+// A turn plays a whole case, which is too slow for the hundreds of runs that a parameter would get.
+fn draw_turns(seed: Int, count: Size) -> List<Turn> {
+  var rng = random.new(seed)
+  List.filled_by(count, _ => Turn {
+    side: Side.all[rng.below(2)],
+    is_full: rng.below(2) == 0,
+    ends_in_reload: rng.below(8) == 0,
+  })
+}
 
-    expect numbers_in_record(tab) == saved.sorted()
-    expect tab.is_visible(warning) == turn.is_full
-    expect tab.is_visible(
-      "Your record, over {(saved.size + waiting.size).with_noun("case", "cases")}"
-    )
+// A plain model of case numbers that the browser keeps, and of those that each tab couldn't save.
+data Kept { saved: List<Int> = [], waiting: List<(Side, Int)> = [] }
+
+fn Kept.known_to(self, side: Side) -> List<Int> {
+  Set.of(@saved + @waiting.filter(it => it.0 == side).map(it => it.1)).keys().sorted()
+}
+
+fn Kept.forget(edit self, side: Side) { @waiting.retain(it => it.0 != side) }
+
+fn Kept.add(edit self, turn: Turn, number: Int) {
+  @waiting.push((turn.side, number))
+  if turn.is_full { return }
+  @saved = @known_to(turn.side)
+  @forget(turn.side)
+}
+
+test "however two tabs take turns, a statement is saved or says that it wasn't, and none is lost" {
+  set_time_limit(120s)
+  seed = each(0..8)
+
+  // In half the runs, both tabs begin with the same case.
+  tabs = [open_matinee(7), open_matinee(if seed % 2 == 0 { 7 } else { 3 })]
+  var viewings = Kept {}, record = Kept {}
+  for turn in draw_turns(seed, 8) {
+    tab = tabs[Int(turn.side)]
+    tab.set_storage_full(turn.is_full)
+    number = number_shown(tab)
+    hurry_to_report(tab)
+
+    does_count = not viewings.known_to(turn.side).has(number)
+    viewings.add(turn, number)
+    if does_count { record.add(turn, number) }
+
+    expect numbers_in_record(tab) == record.saved
+    expect tab.is_visible(warning) == (does_count and turn.is_full)
+    cases = record.known_to(turn.side).size
+    expect tab.is_visible("Your record, over {cases.with_noun("case", "cases")}")
     if turn.ends_in_reload {
       tab.reload()
-      waiting.clear()
+      viewings.forget(turn.side)
+      record.forget(turn.side)
     } else {
       tab.click("Take another case")
     }
