@@ -53,6 +53,17 @@ test "sound is off until it's asked for, and then stays on" {
   expect tab.attribute("Sound", "aria-pressed") == "true"
 }
 
+test "a notice says so if the choice of sound can't be saved" {
+  tab = open_tab("/")
+  tab.set_storage_full(true)
+  tab.click("Sound")
+  expect tab.attribute("Sound", "aria-pressed") == "true"
+  expect tab.has_text(css("body"), "couldn't be saved")
+
+  // In the house, the notice's button would be painted purple behind its dark text.
+  expect tab.is_visible("Dismiss") and not tab.has_text(css(".house"), "Dismiss")
+}
+
 test "a whole case can be played on a phone, with the sound on" {
   set_time_limit(120s)
   tab = open_tab("/?case=7")

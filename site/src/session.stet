@@ -1,6 +1,7 @@
 // The case in hand, and how far the player has got with it.
 import router
 import storage
+import ./journal { journal }
 import ./sound
 import ./rules/bill { Bill }
 import ./rules/casebook { Casebook, SeenBefore }
@@ -8,6 +9,8 @@ import ./rules/inquiry { last_case_number }
 import ./rules/progress { Progress }
 import ./rules/verdict { Answer, examine }
 import ./rules/viewings { Viewings }
+
+pub type Filing = saved | unsaved | seen_before
 
 var progress = Progress(linked_bill() else Bill.matinee, linked_case() else random_case())
 
@@ -20,11 +23,13 @@ pub live has_heard_her_out = @progress.has_heard_her_out()
 pub live answers = @progress.answers
 pub live findings = examine(@inquiry, @answers)
 
-live saved_casebook = storage.slot("casebook", Casebook())
+live casebook_reader = storage.slot("casebook", Casebook())
+live casebook_writer = storage.slot("casebook", Casebook(), shows_notice: false)
+live saved_casebook = journal(@casebook_reader, @casebook_writer, Casebook())
 pub live casebook = @saved_casebook.value
 
-// Whether the statement in the report went into the record.
-pub var has_counted = false
+// What became of the statement in the report.
+pub var filing = Filing.saved
 
 // This has its own slot, so that a damaged record doesn't make every case new again. It's saved as
 // the curtain rises, when a notice that storage is full could cover the stage.
@@ -80,11 +85,11 @@ pub fn testify(answer: Answer) {
 fn close_case() {
   (show, number, results) = (@bill, @case_number, @findings)
   is_first_viewing = @progress.is_first_viewing
-  @has_counted = true
-  @saved_casebook.change(
-    book => book.add(show, number, is_first_viewing, results)
-  ) catch SeenBefore(_) {
-    @has_counted = false
+  @filing = {
+    @saved_casebook.add(book => book.add(show, number, is_first_viewing, results))
+    if @saved_casebook.has_failed { :unsaved } else { :saved }
+  } catch SeenBefore(_) {
+    :seen_before
   }
 
   change_scene()

@@ -1,6 +1,7 @@
 // A witness's results over all their cases. One case is too few to show a pattern.
 import json { Json }
 import ./bill { Bill }
+import ./collection { Collection }
 import ./inquiry { Treatment }
 import ./luck { Miss }
 import ./verdict { Finding, Source, Verdict }
@@ -120,6 +121,28 @@ pub fn Casebook.add(
   })
 
   @entries.push(Entry { bill, case_number, marks, guesses, misses })
+}
+
+pub Casebook is Collection {
+  fn add_all(edit self, other: Casebook) {
+    // No case that was here is lost, changed or counted again.
+    claim @entries.size >= old @entries.size and @entries[..old @entries.size] == old @entries
+    claim every entry in @entries[old @entries.size..] {
+      other.entries.has(entry) and not (old self).has_case(entry.bill, entry.case_number)
+    }
+
+    // Each of the others comes in with all its answers, and comes once.
+    claim every entry in other.entries {
+      (old self).has_case(entry.bill, entry.case_number) or @entries.has(entry)
+    }
+
+    claim @case_count()
+      == (old self).case_count()
+        + other.entries.count(entry => not (old self).has_case(entry.bill, entry.case_number))
+
+    missing = other.entries.filter(entry => not @has_case(entry.bill, entry.case_number))
+    @entries.append(missing)
+  }
 }
 
 pub fn Casebook.count(self, treatment: Treatment, verdict: Verdict) -> Int {

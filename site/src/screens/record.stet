@@ -3,6 +3,7 @@ import ../rules/casebook { Casebook }
 import ../rules/inquiry { Treatment }
 import ../rules/luck { Miss, her_version_count, is_beyond_luck, tenths_by_luck }
 import ../rules/verdict { Source, Verdict }
+import ../session { Filing }
 
 table heading(treatment: Treatment) -> Str {
   :changed  => "When she changed a detail"
@@ -27,7 +28,7 @@ fn counts_sworn(casebook: Casebook, source: Source) -> List<Int> {
   Verdict.all.map(verdict => casebook.count_sworn(source, verdict))
 }
 
-pub view Record(casebook: Casebook, was_seen_before: Bool = false) {
+pub view Record(casebook: Casebook, filing: Filing = :saved) {
   <section class="record">
     <div class="bars">
       cases = casebook.case_count()
@@ -35,8 +36,10 @@ pub view Record(casebook: Casebook, was_seen_before: Bool = false) {
         "Your record"
         if cases > 0 { ", over {cases.with_noun("case", "cases")}" }
       </h2>
-      if was_seen_before {
+      if filing == :seen_before {
         <p>"You’ve seen this show before, so this statement isn’t in your record."</p>
+      } else if filing == :unsaved {
+        <p>"This statement couldn’t be saved on this device."</p>
       }
       if cases == 0 {
         <p class="no-cases">"No case has counted yet."</p>

@@ -178,11 +178,8 @@ test "the show and the report still come if storage is damaged or full before th
   play_to_report(tab, a_muddle)
   expect tab.texts(css(".totals dd")) == ["1", "3", "2", "0"]
   expect tab.texts(css(".legend span")) == muddled_record and not tab.is_visible(seen_notice)
-  expect tab.has_text(css("body"), "couldn't be saved") == (trouble == "full")
-
-  // In the house, the notice's button would be painted purple behind its dark text.
-  expect tab.is_visible("Dismiss") == (trouble == "full")
-    and not tab.has_text(css(".house"), "Dismiss")
+  expect tab.has_text(css(".record"), "couldn’t be saved") == (trouble == "full")
+  expect not tab.is_visible("Dismiss")
 }
 
 test "a second viewing is still known for one if the record is damaged, or storage has filled up" {

@@ -68,7 +68,7 @@ pub view Report() {
       <Invitation/>
     </div>
     <Encore play={session.inquiry.play}/>
-    <Record casebook={session.casebook} was_seen_before={not session.has_counted}/>
+    <Record casebook={session.casebook} filing={session.filing}/>
   </section>
 }
 

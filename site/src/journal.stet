@@ -1,0 +1,50 @@
+// Keeps a collection in the browser, where every tab adds to it and storage may be full.
+import json { Json }
+import storage
+import ./rules/collection { Collection }
+
+// It takes two slots with the same key. Once a slot has failed to save, it stops following other
+// tabs, and its `change` may never save again. So one only reads, and the other is only ever `set`.
+pub helper journal<T: Collection + Json + Equal + Copy + Owned>(
+  reader: storage.slot<T>,
+  writer: storage.slot<T>,
+  empty: T,
+) {
+  // What this tab has added and couldn't save.
+  var unsaved = empty
+
+  pub live value = joined(reader.value, @unsaved)
+
+  // Whether the latest addition couldn't be saved. If so, it's saved after the next that can be.
+  pub var has_failed = false
+
+  // `make_addition` runs on the newest value, which gives its result, and then on an empty one,
+  // which gives just what it adds. If it fails, nothing changes.
+  pub fn add<R: Owned, E>(make_addition: pure fn(edit T) -> R fails E) -> R fails E {
+    reader.read_again()
+    var newest = copy @value, addition = empty
+    outcome = make_addition(edit newest)
+    _ = make_addition(edit addition)
+
+    // The addition goes by itself, since there may be room for it and not for all that's waiting.
+    @has_failed = not save(addition)
+    if @has_failed {
+      @unsaved.add_all(addition)
+    } else if @unsaved != empty and save(@unsaved) {
+      @unsaved = empty
+    }
+
+    outcome
+  }
+
+  fn save(additions: T) -> Bool {
+    reader.read_again()
+    writer.set(joined(reader.value, additions))
+    not writer.has_failed
+  }
+}
+
+fn joined<T: Collection>(take whole: T, additions: T) -> T {
+  whole.add_all(additions)
+  whole
+}
