@@ -2,7 +2,7 @@
 import json { Json }
 import random
 import test_tabs { BrowserTab, css, open_tab }
-import ./screens/visits { hurry_to_report }
+import ./screens/visits { hurry_to_constable, hurry_to_report }
 
 with test_tabs
 
@@ -74,6 +74,31 @@ test "two tabs that take turns after a failed save keep every answer once" {
     expect reload_record(tab) == ["Your record, over 4 cases"]
     words = tab.texts(css(".legend span"))[..3].join(" ")
     expect words.words().list().sum(word => word.to_int() else 0) == 24
+  }
+}
+
+test "a viewing is remembered if there's room, though an earlier one in that tab wasn't" {
+  set_time_limit(120s)
+  first = open_matinee(7)
+  first.set_storage_full(true)
+  first.click("Raise the curtain")
+  first.click("Start over")
+  first.set_storage_full(false)
+  second = open_matinee(3)
+  second.click("Raise the curtain")
+  second.close()
+
+  number = number_shown(first)
+  hurry_to_constable(first)
+  first.click("Start over")
+  for seen in [number, 3, 7] {
+    first.visit("/?case={seen}&show=matinee")
+    hurry_to_report(first)
+    expect record_notes(first) == [
+      "Your record",
+      "You’ve seen this show before, so this statement isn’t in your record.",
+      "No case has counted yet.",
+    ]
   }
 }
 
