@@ -102,16 +102,23 @@ test "a viewing is remembered if there's room, though an earlier one in that tab
   }
 }
 
-// The record as it's stored, with just what's needed to tell its cases apart.
+// The record and the viewings as they're stored, with just what's needed to tell cases apart.
 data StoredCase { case_number: Int }
 data StoredRecord { entries: List<StoredCase> }
+data StoredViewings { cases: List<StoredCase> }
 
 StoredCase is Json
 StoredRecord is Json
+StoredViewings is Json
 
 fn numbers_in_record(tab: BrowserTab) -> List<Int> {
   text = tab.stored(:local, "casebook") else return []
   json.decode<StoredRecord>(text).entries.map(entry => entry.case_number).sorted()
+}
+
+fn numbers_in_viewings(tab: BrowserTab) -> List<Int> {
+  text = tab.stored(:local, "viewings") else return []
+  json.decode<StoredViewings>(text).cases.map(it => it.case_number).sorted()
 }
 
 fn number_shown(tab: BrowserTab) -> Int {
@@ -121,7 +128,8 @@ fn number_shown(tab: BrowserTab) -> Int {
 type Side = left | right
 data Turn { side: Side, is_full: Bool, ends_in_reload: Bool }
 
-// A turn plays a whole case, which is too slow for the hundreds of runs that a parameter would get.
+// A turn may play a whole case, which is too slow for the hundreds of runs that a parameter would
+// get.
 fn draw_turns(seed: Int, count: Size) -> List<Turn> {
   var rng = random.new(seed)
   List.filled_by(count, _ => Turn {
@@ -174,6 +182,25 @@ test "however two tabs take turns, a statement is saved or says that it wasn't, 
       record.forget(turn.side)
     } else {
       tab.click("Take another case")
+    }
+  }
+}
+
+test "however two tabs take turns, every viewing is saved that there's room for, and none is lost" {
+  set_time_limit(120s)
+  tabs = [open_matinee(7), open_matinee(7)]
+  var viewings = Kept {}
+  for turn in draw_turns(each(0..4), 30) {
+    tab = tabs[Int(turn.side)]
+    tab.set_storage_full(turn.is_full)
+    viewings.add(turn, number_shown(tab))
+    tab.click("Raise the curtain")
+    expect numbers_in_viewings(tab) == viewings.saved
+    if turn.ends_in_reload {
+      tab.reload()
+      viewings.forget(turn.side)
+    } else {
+      tab.click("Start over")
     }
   }
 }
