@@ -31,9 +31,11 @@ pub live casebook = @saved_casebook.value
 // What became of the statement in the report.
 pub var filing = Filing.saved
 
-// This has its own slot, so that a damaged record doesn't make every case new again. It's saved as
+// This has its own key, so that a damaged record doesn't make every case new again. It's saved as
 // the curtain rises, when a notice that storage is full could cover the stage.
-live saved_viewings = storage.slot("viewings", Viewings(), shows_notice: false)
+live viewings_reader = storage.slot("viewings", Viewings())
+live viewings_writer = storage.slot("viewings", Viewings(), shows_notice: false)
+live saved_viewings = journal(@viewings_reader, @viewings_writer, Viewings())
 
 fn linked_bill() -> Bill? { Bill.from_name(try router.query("show")) }
 
@@ -48,7 +50,7 @@ pub fn choose_bill(chosen: Bill) { @progress = Progress(chosen, @case_number) }
 
 pub fn raise_curtain() {
   (show, number, book) = (@bill, @case_number, @casebook)
-  is_first_viewing = @saved_viewings.change(viewings => viewings.add(show, number, book))
+  is_first_viewing = @saved_viewings.add(viewings => viewings.add(show, number, book))
   @progress.raise_curtain(is_first_viewing)
 
   // If a link stayed in the address, a reload would show the same farce again.

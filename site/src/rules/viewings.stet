@@ -2,6 +2,7 @@
 import json { Json }
 import ./bill { Bill }
 import ./casebook { Casebook }
+import ./collection { Collection }
 
 data Case { bill: Bill, case_number: Int }
 
@@ -40,4 +41,18 @@ pub fn Viewings.add(edit self, bill: Bill, case_number: Int, casebook: Casebook)
   if @has_case(bill, case_number) { return false }
   @cases.push(Case { bill, case_number })
   not casebook.has_case(bill, case_number)
+}
+
+pub Viewings is Collection {
+  fn add_all(edit self, other: Viewings) {
+    claim every bill: Bill {
+      every case_number: Int {
+        @has_case(bill, case_number)
+          == ((old self).has_case(bill, case_number) or other.has_case(bill, case_number))
+      }
+    }
+
+    missing = other.cases.filter(it => not @cases.has(it))
+    @cases.append(missing)
+  }
 }
