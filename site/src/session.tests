@@ -1,7 +1,7 @@
 // What the browser remembers, when there are several tabs and storage is sometimes full.
 import json { Json }
 import random
-import test_tabs { BrowserTab, css, open_tab }
+import test_tabs { BrowserTab, css, open_blank_tab, open_tab }
 import ./screens/visits { hurry_to_constable, hurry_to_report }
 
 with test_tabs
@@ -203,4 +203,36 @@ test "however two tabs take turns, every viewing is saved that there's room for,
       tab.click("Start over")
     }
   }
+}
+
+// The galas are in the record, and the evenings only in the list of shows seen.
+fn browser_that_has_seen(galas: [Int], evenings: [Int]) -> BrowserTab {
+  entries = galas.map(number => json.fill(`{"bill":"gala","case_number":?,"marks":[]}`, number))
+  cases = evenings.map(number => json.fill(`{"bill":"evening","case_number":?}`, number))
+  tab = open_blank_tab()
+  tab.store(:local, "casebook", `{"entries":[` + entries.join(",") + `]}`)
+  tab.store(:local, "viewings", `{"cases":[` + cases.join(",") + `]}`)
+  tab
+}
+
+fn numbers(first: Int, last: Int) -> List<Int> { List.filled_by(last - first + 1, i => first + i) }
+
+test "with 20,000 numbers seen, the page chooses none of them, but a link still opens one" {
+  set_time_limit(120s)
+  tab = browser_that_has_seen(numbers(1, 1_000), numbers(1_001, 20_000))
+  for _ in 0..40 {
+    tab.visit("/")
+    expect number_shown(tab) > 20_000
+  }
+
+  var risen = Set<Int>()
+  for _ in 0..40 {
+    risen.add(number_shown(tab))
+    tab.click("Raise the curtain")
+    tab.click("Start over")
+    expect number_shown(tab) > 20_000 and not risen.has(number_shown(tab))
+  }
+
+  tab.visit("/?case=7&show=gala")
+  expect number_shown(tab) == 7 and tab.is_checked("Gala night")
 }
