@@ -2,6 +2,7 @@
 import icons { Icon }
 import widgets/toasts
 import ./frames { each_frame }
+import ./rules/fresh { fresh_number }
 import ./rules/progress { Phase, Progress }
 import ./screens/gossip { Gossip }
 import ./screens/interview { Interview }
@@ -13,6 +14,9 @@ import ./sound
 
 // No control skips from the show to the gossip. Only the end of an animation leads there.
 claim before Progress.lower_curtain() { each_frame returned _ }
+
+// Nothing else leaves a case's number to chance.
+claim never uses Random except [fresh_number]
 
 view Page() {
   <div class="house dark">

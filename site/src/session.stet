@@ -5,12 +5,24 @@ import ./journal { journal }
 import ./sound
 import ./rules/bill { Bill }
 import ./rules/casebook { Casebook, SeenBefore }
+import ./rules/fresh { fresh_number }
 import ./rules/inquiry { last_case_number }
 import ./rules/progress { Progress }
 import ./rules/verdict { Answer, examine }
 import ./rules/viewings { Viewings }
 
 pub type Filing = saved | unsaved | seen_before
+
+live casebook_reader = storage.slot("casebook", Casebook())
+live casebook_writer = storage.slot("casebook", Casebook(), shows_notice: false)
+live saved_casebook = journal(@casebook_reader, @casebook_writer, Casebook())
+pub live casebook = @saved_casebook.value
+
+// This has its own key, so that a damaged record doesn't make every case new again. It's saved as
+// the curtain rises, when a notice that storage is full could cover the stage.
+live viewings_reader = storage.slot("viewings", Viewings())
+live viewings_writer = storage.slot("viewings", Viewings(), shows_notice: false)
+live saved_viewings = journal(@viewings_reader, @viewings_writer, Viewings())
 
 var progress = Progress(linked_bill() else Bill.matinee, linked_case() else random_case())
 
@@ -23,19 +35,8 @@ pub live has_heard_her_out = @progress.has_heard_her_out()
 pub live answers = @progress.answers
 pub live findings = examine(@inquiry, @answers)
 
-live casebook_reader = storage.slot("casebook", Casebook())
-live casebook_writer = storage.slot("casebook", Casebook(), shows_notice: false)
-live saved_casebook = journal(@casebook_reader, @casebook_writer, Casebook())
-pub live casebook = @saved_casebook.value
-
 // What became of the statement in the report.
 pub var filing = Filing.saved
-
-// This has its own key, so that a damaged record doesn't make every case new again. It's saved as
-// the curtain rises, when a notice that storage is full could cover the stage.
-live viewings_reader = storage.slot("viewings", Viewings())
-live viewings_writer = storage.slot("viewings", Viewings(), shows_notice: false)
-live saved_viewings = journal(@viewings_reader, @viewings_writer, Viewings())
 
 fn linked_bill() -> Bill? { Bill.from_name(try router.query("show")) }
 
@@ -44,7 +45,7 @@ fn linked_case() -> Int? {
   if 1 <= number <= last_case_number { number } else { none }
 }
 
-fn random_case() -> Int { 1 + Random.below(last_case_number) }
+fn random_case() -> Int { fresh_number(@saved_viewings.value, @casebook) }
 
 pub fn choose_bill(chosen: Bill) { @progress = Progress(chosen, @case_number) }
 

@@ -205,13 +205,20 @@ test "however two tabs take turns, every viewing is saved that there's room for,
   }
 }
 
-// The galas are in the record, and the evenings only in the list of shows seen.
-fn browser_that_has_seen(galas: [Int], evenings: [Int]) -> BrowserTab {
+fn record_of(galas: [Int]) -> Text {
   entries = galas.map(number => json.fill(`{"bill":"gala","case_number":?,"marks":[]}`, number))
+  `{"entries":[` + entries.join(",") + `]}`
+}
+
+fn viewings_of(evenings: [Int]) -> Text {
   cases = evenings.map(number => json.fill(`{"bill":"evening","case_number":?}`, number))
+  `{"cases":[` + cases.join(",") + `]}`
+}
+
+fn browser_that_has_seen(galas: [Int], evenings: [Int]) -> BrowserTab {
   tab = open_blank_tab()
-  tab.store(:local, "casebook", `{"entries":[` + entries.join(",") + `]}`)
-  tab.store(:local, "viewings", `{"cases":[` + cases.join(",") + `]}`)
+  tab.store(:local, "casebook", record_of(galas))
+  tab.store(:local, "viewings", viewings_of(evenings))
   tab
 }
 
@@ -235,4 +242,52 @@ test "with 20,000 numbers seen, the page chooses none of them, but a link still 
 
   tab.visit("/?case=7&show=gala")
   expect number_shown(tab) == 7 and tab.is_checked("Gala night")
+}
+
+// The record has the first ten numbers.
+fn browser_with_only(left: [Int]) -> BrowserTab {
+  browser_that_has_seen(
+    numbers(1, 10),
+    numbers(11, last_case_number).filter(it => not left.has(it)),
+  )
+}
+
+test "however the page comes to choose, it finds the one number that's left" {
+  set_time_limit(120s)
+  tab = browser_with_only([500, last_case_number])
+  tab.visit("/?case=500&show=matinee")
+  route = each("no link", "bad link", "reload", "start over", "with storage full", "another case")
+  tab.set_storage_full(route == "with storage full")
+  if route == "another case" { hurry_to_report(tab) } else { tab.click("Raise the curtain") }
+  match route {
+    "no link" => tab.visit("/")
+    "bad link" => tab.visit("/?case=sausages")
+    "reload" => tab.reload()
+    "another case" => tab.click("Take another case")
+    else => tab.click("Start over")
+  }
+
+  expect number_shown(tab) == last_case_number
+}
+
+test "a tab that was frozen while others played doesn't offer what they saw" {
+  set_time_limit(120s)
+  tab = open_matinee(7)
+  tab.click("Raise the curtain")
+  (key, text) = each(
+    ("casebook", record_of(numbers(1, last_case_number - 1))),
+    ("viewings", viewings_of(numbers(1, last_case_number - 1))),
+  )
+  tab.store(:local, key, text, is_heard: false)
+  tab.click("Start over")
+  expect number_shown(tab) == last_case_number
+}
+
+test "once every number has been seen, the page still offers a case" {
+  set_time_limit(120s)
+  tab = browser_with_only([])
+  tab.visit("/")
+  tab.click("Raise the curtain")
+  tab.click("Start over")
+  expect 1 <= number_shown(tab) <= last_case_number and tab.is_visible("Raise the curtain")
 }

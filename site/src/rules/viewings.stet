@@ -19,7 +19,7 @@ pub fn Viewings.new() -> Viewings {
   Viewings { cases: [] }
 }
 
-fn Viewings.has_case(self, bill: Bill, case_number: Int) -> Bool {
+pub fn Viewings.has_case(self, bill: Bill, case_number: Int) -> Bool {
   @cases.has(Case { bill, case_number })
 }
 
