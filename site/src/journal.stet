@@ -18,12 +18,17 @@ pub helper journal<T: Collection + Json + Equal + Copy + Owned>(
   // Whether the latest addition couldn't be saved. If so, it's saved after the next that can be.
   pub var has_failed = false
 
+  // This is the same as `value`, unless the tab has missed another's save, as a frozen one may.
+  pub fn newest() -> T {
+    reader.read_again()
+    @value
+  }
+
   // `make_addition` runs on the newest value, which gives its result, and then on an empty one,
   // which gives just what it adds. If it fails, nothing changes.
   pub fn add<R: Owned, E>(make_addition: pure fn(edit T) -> R fails E) -> R fails E {
-    reader.read_again()
-    var newest = copy @value, addition = empty
-    outcome = make_addition(edit newest)
+    var whole = newest(), addition = empty
+    outcome = make_addition(edit whole)
     _ = make_addition(edit addition)
 
     // The addition goes by itself, since there may be room for it and not for all that's waiting.

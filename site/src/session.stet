@@ -24,7 +24,10 @@ live viewings_reader = storage.slot("viewings", Viewings())
 live viewings_writer = storage.slot("viewings", Viewings(), shows_notice: false)
 live saved_viewings = journal(@viewings_reader, @viewings_writer, Viewings())
 
-var progress = Progress(linked_bill() else Bill.matinee, linked_case() else random_case())
+var progress = Progress(
+  linked_bill() else Bill.matinee,
+  linked_case() else fresh_number(@saved_viewings.value, @casebook),
+)
 
 pub live bill = @progress.bill
 pub live case_number = @progress.case_number
@@ -44,8 +47,6 @@ fn linked_case() -> Int? {
   number = try (try router.query("case")).to_int()
   if 1 <= number <= last_case_number { number } else { none }
 }
-
-fn random_case() -> Int { fresh_number(@saved_viewings.value, @casebook) }
 
 pub fn choose_bill(chosen: Bill) { @progress = Progress(chosen, @case_number) }
 
@@ -100,7 +101,7 @@ fn close_case() {
 
 // Nobody can unsee a show, so leaving a case always leads to a fresh one.
 pub fn open_new_case() {
-  @progress = Progress(@bill, random_case())
+  @progress = Progress(@bill, fresh_number(@saved_viewings.newest(), @saved_casebook.newest()))
   change_scene()
 }
 

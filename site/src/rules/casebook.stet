@@ -55,6 +55,14 @@ pub fn Casebook.has_case(self, bill: Bill, case_number: Int) -> Bool {
   @entries.any(entry => entry.bill == bill and entry.case_number == case_number)
 }
 
+pub fn Casebook.case_numbers(self) -> List<Int> {
+  claim every number: Int {
+    result.has(number) == any bill: Bill { @has_case(bill, number) }
+  }
+
+  @entries.map(entry => entry.case_number)
+}
+
 pub fn Casebook.add(
   edit self,
   bill: Bill,

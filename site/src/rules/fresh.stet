@@ -19,5 +19,17 @@ pub fn fresh_number(viewings: Viewings, casebook: Casebook) -> Int {
     every number in 1..=last_case_number { is_seen(number, viewings, casebook) }
   }
 
-  1 + Random.below(last_case_number)
+  seen = Set.of(viewings.case_numbers() + casebook.case_numbers())
+  var unseen = List<Int>()
+  for number in 1..=last_case_number {
+    invariant every it in unseen { 1 <= it <= last_case_number and not seen.has(it) }
+    invariant if unseen.is_empty() {
+      every earlier in 1..number { seen.has(earlier) }
+    }
+
+    if not seen.has(number) { unseen.push(number) }
+  }
+
+  if unseen.is_empty() { return 1 + Random.below(last_case_number) }
+  unseen[Random.below(unseen.size)]
 }

@@ -23,6 +23,14 @@ pub fn Viewings.has_case(self, bill: Bill, case_number: Int) -> Bool {
   @cases.has(Case { bill, case_number })
 }
 
+pub fn Viewings.case_numbers(self) -> List<Int> {
+  claim every number: Int {
+    result.has(number) == any bill: Bill { @has_case(bill, number) }
+  }
+
+  @cases.map(it => it.case_number)
+}
+
 // Returns whether this is the case's first viewing. A case that's in the record has been seen, even
 // if it isn't listed here, since a record may be older than this list.
 pub fn Viewings.add(edit self, bill: Bill, case_number: Int, casebook: Casebook) -> Bool {
