@@ -11,6 +11,9 @@ import ./screens/report { Report }
 import ./screens/show { Show }
 import ./session
 import ./sound
+import ./voice { BrowserVoice, Voice }
+
+with Voice = BrowserVoice {}
 
 // No control skips from the show to the gossip. Only the end of an animation leads there.
 claim before Progress.lower_curtain() { each_frame returned _ }

@@ -2,6 +2,7 @@
 import browser
 import storage
 import ./rules/event { Event }
+import ./voice { Voice }
 
 live setting = storage.slot("sound", false)
 pub live is_on = @setting.value
@@ -69,14 +70,11 @@ fn blow(whistle: Whistle) {
 }
 
 pub fn speak(words: Str) {
-  if not @is_on or not window.supports("speechSynthesis") { return }
+  if not @is_on { return }
   hush()
-  speech = SpeechSynthesisUtterance(words)
-  speech.lang = "en-GB"
-  speech.pitch = 1.4
-  window.speech_synthesis.speak(speech)
+  Voice.say(words)
 }
 
 pub fn hush() {
-  if @is_on and window.supports("speechSynthesis") { window.speech_synthesis.cancel() }
+  if @is_on { Voice.stop() }
 }
