@@ -32,3 +32,16 @@ test "she reads each speech aloud, and stops when the witness moves on" {
   wait(1s)
   expect not is_speaking()
 }
+
+// The tabs share one fake voice, which a real second tab would stop by itself.
+fn set_sound_in_another_tab(tab: BrowserTab, is_on: Bool) { tab.store(:local, "sound", "{is_on}") }
+
+test "she stops as soon as another tab turns the sound off" {
+  set_time_limit(120s)
+  tab = listen_to_her()
+  expect is_speaking()
+  set_sound_in_another_tab(tab, false)
+  expect not is_speaking()
+  tab.click("Make your excuses")
+  expect tab.is_visible("Question 1 of 6") and not is_speaking()
+}
