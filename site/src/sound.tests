@@ -1,3 +1,4 @@
+import random
 import test_tabs { BrowserTab, css, open_tab, wait }
 import ./screens/visits { hear_her_out, meet_bystander, reply_to_her }
 
@@ -44,4 +45,56 @@ test "she stops as soon as another tab turns the sound off" {
   expect not is_speaking()
   tab.click("Make your excuses")
   expect tab.is_visible("Question 1 of 6") and not is_speaking()
+}
+
+type Step = reply | press_sound | press_sound_with_storage_full | press_sound_in_another_tab
+
+test "she's speaking exactly while the sound is on and the witness is with her" {
+  set_time_limit(120s)
+  (seed, way_out) = each((1, "Make your excuses"), (2, "Start over"), (3, "reload"), (4, "leave"))
+  var rng = random.new(seed), is_wanted = false
+  tab = meet_bystander()
+  for _ in 0..40 {
+    match Step.all[rng.below(Step.all.size)] {
+      :reply => if tab.count(css(".reply")) < 5 { reply_to_her(tab) }
+      :press_sound => {
+        tab.click("Sound")
+        is_wanted = not is_wanted
+      }
+      :press_sound_with_storage_full => {
+        tab.set_storage_full(true)
+        tab.click("Sound")
+        tab.set_storage_full(false)
+        if tab.is_visible("Dismiss") { tab.click("Dismiss") }
+        is_wanted = not is_wanted
+      }
+      :press_sound_in_another_tab => {
+        is_wanted = tab.stored(:local, "sound") != "true"
+        set_sound_in_another_tab(tab, is_wanted)
+      }
+    }
+
+    expect tab.attribute("Sound", "aria-pressed") == "{is_wanted}"
+    expect Voice.saying == if is_wanted { tab.texts(css(".speech")).last() } else { none }
+  }
+
+  if not is_wanted { tab.click("Sound") }
+  expect is_speaking()
+  match way_out {
+    "reload" => tab.reload()
+    "leave" => tab.visit("/?case=3")
+    else => tab.click(way_out)
+  }
+
+  wait(1s)
+  expect not is_speaking()
+}
+
+test "turning the sound off reaches the other tabs, even if storage is full" {
+  (first, second) = (open_tab("/"), open_tab("/"))
+  first.click("Sound")
+  expect second.attribute("Sound", "aria-pressed") == "true"
+  first.set_storage_full(true)
+  first.click("Sound")
+  expect second.attribute("Sound", "aria-pressed") == "false"
 }
