@@ -7,6 +7,12 @@ import ./voice { Voice }
 live setting = storage.slot("sound", false)
 pub live is_on = @setting.value
 
+// Once a slot has failed to save, it stops following other tabs until it's set again.
+live reader = storage.slot("sound", false, on.outside_change: follow_other_tab())
+
+// Whether this tab has given her words, and hasn't stopped her since.
+var may_be_speaking = false
+
 // A browser allows sound only after a click or a key press, so this is made for the first note.
 var audio: AudioContext? = none
 
@@ -37,9 +43,15 @@ fn whistle_for(event: Event) -> Whistle {
 }
 
 pub fn toggle() {
-  hush()
   @setting.set(not @is_on)
+
+  // Off is the default, so it can reach the other tabs even if there's no room to save it.
+  if @setting.has_failed and not @is_on { _ = Storage.set(:local, "sound", none) }
   blow(Whistle { from: 520.0, to: 780.0, seconds: 0.14 })
+}
+
+fn follow_other_tab() {
+  if @setting.has_failed { @setting.set(@reader.value) }
 }
 
 pub fn accompany(event: Event) { blow(whistle_for(event)) }
@@ -73,8 +85,24 @@ pub fn speak(words: Str) {
   if not @is_on { return }
   hush()
   Voice.say(words)
+  @may_be_speaking = true
 }
 
 pub fn hush() {
-  if @is_on { Voice.stop() }
+  if @may_be_speaking { Voice.stop() }
+  @may_be_speaking = false
+}
+
+task hush_when_off {
+  run while not @is_on
+
+  hush()
+}
+
+// A browser may go on with a speech after its page has gone.
+task hush_when_gone {
+  loop {
+    await Window.wait_for(["pagehide"])
+    hush()
+  }
 }

@@ -51,7 +51,7 @@ type Step = reply | press_sound | press_sound_with_storage_full | press_sound_in
 
 test "she's speaking exactly while the sound is on and the witness is with her" {
   set_time_limit(120s)
-  (seed, way_out) = each((1, "Make your excuses"), (2, "Start over"), (3, "reload"), (4, "leave"))
+  seed = each(1..=4)
   var rng = random.new(seed), is_wanted = false
   tab = meet_bystander()
   for _ in 0..40 {
@@ -80,12 +80,9 @@ test "she's speaking exactly while the sound is on and the witness is with her" 
 
   if not is_wanted { tab.click("Sound") }
   expect is_speaking()
-  match way_out {
-    "reload" => tab.reload()
-    "leave" => tab.visit("/?case=3")
-    else => tab.click(way_out)
-  }
 
+  // A page that's unloading can't reach the fake, so test/real_tabs.py has the other ways out.
+  tab.click(if seed % 2 == 0 { "Start over" } else { "Make your excuses" })
   wait(1s)
   expect not is_speaking()
 }
