@@ -12,11 +12,13 @@ import tempfile
 import threading
 import time
 
-# Each frame counts for a quarter of a second, and a short timer runs out at once.
+# Each frame counts for a quarter of a second, unless `isHeld` is set, and a short timer runs out
+# at once.
 HURRY = """{
   const later = setTimeout;
   let now = 0;
-  window.requestAnimationFrame = draw => later(() => draw(now += 250));
+  window.isHeld = false;
+  window.requestAnimationFrame = draw => later(() => draw(now += isHeld ? 0 : 250));
   window.cancelAnimationFrame = id => clearTimeout(id);
   window.setTimeout = (run, ms, ...rest) => later(run, ms <= 500 ? 0 : ms, ...rest);
 }"""
