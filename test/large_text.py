@@ -1,5 +1,6 @@
 #!/usr/bin/env python3
 """Plays the built site on a phone whose browser has large text, and measures every screen."""
+import random
 import sys
 
 sys.dont_write_bytecode = True
@@ -77,6 +78,9 @@ def screens(tab, link):
     for answer in range(questions):
         tab.click("[role=tab]", answer)
         yield f"the report, at answer {answer + 1}"
+    tab.press("Try this case on a friend")
+    tab.wait_until("/Link copied|Copy this link/.test(document.body.innerText)")
+    yield "the invitation"
     tab.press("Take another case")
     tab.press("Your record")
     tab.wait_for("dialog")
@@ -93,15 +97,32 @@ def open_phone(browser, text_size):
     return tab
 
 
+def measure(browser, link, text_size, faults):
+    """Adds each screen's misfits to `faults`, and returns the sizes of its texts."""
+    tab, sizes = open_phone(browser, text_size), {}
+    for screen in screens(tab, link):
+        for misfit in tab.run(MISFITS):
+            faults.setdefault(f"At {text_size}, {misfit}", f"{screen} of {link}")
+        sizes[screen] = dict(tab.run("shownTexts().map(([text, size]) => [text.data, size])"))
+    tab.call("Page.close")
+    return sizes
+
+
 def main():
-    faults = []
+    faults, rng = {}, random.Random(1)
     with open_browser() as browser:
+        link = "?case=88888&show=gala"
+        usual = measure(browser, link, 16, faults)
         for text_size in [20, 24]:
-            tab, link = open_phone(browser, text_size), "?case=88888&show=gala"
-            for screen in screens(tab, link):
-                if misfits := tab.run(MISFITS):
-                    faults.append(f"{link} at {text_size}, in {screen}: {', '.join(misfits[:3])}")
-    sys.exit("\n".join(faults) or 0)
+            for screen, sizes in measure(browser, link, text_size, faults).items():
+                for text in sizes.keys() & usual[screen].keys():
+                    if abs(sizes[text] - usual[screen][text] * text_size / 16) > 0.1:
+                        faults.setdefault(f'At {text_size}, "{text}" is the wrong size', screen)
+
+        for text_size in range(17, 25):
+            show = rng.choice(["matinee", "evening", "gala"])
+            measure(browser, f"?case={rng.randint(10_000, 99_999)}&show={show}", text_size, faults)
+    sys.exit("\n".join(f"{fault}, first in {place}." for fault, place in faults.items()) or 0)
 
 
 if __name__ == "__main__":
