@@ -59,7 +59,7 @@ def open_browser():
 class Browser:
     def __init__(self, process, address):
         self.process, self.address = process, address
-        self.calls, self.unread = 0, b""
+        self.calls, self.unread, self.addresses = 0, b"", {}
 
     def call(self, method, session=None, **params):
         self.calls += 1
@@ -68,14 +68,19 @@ class Browser:
             request["sessionId"] = session
         self.process.stdin.write(json.dumps(request).encode() + b"\0")
         self.process.stdin.flush()
-        while True:
-            while b"\0" not in self.unread:
-                self.unread += self.process.stdout.read1() or sys.exit("Chromium has stopped.")
-            message, self.unread = self.unread.split(b"\0", 1)
-            reply = json.loads(message)
-            if reply.get("id") == self.calls:
-                assert "error" not in reply, (method, reply)
-                return reply["result"]
+        while (reply := self.read()).get("id") != self.calls:
+            pass
+        assert "error" not in reply, (method, reply)
+        return reply["result"]
+
+    def read(self):
+        while b"\0" not in self.unread:
+            self.unread += self.process.stdout.read1() or sys.exit("Chromium has stopped.")
+        text, self.unread = self.unread.split(b"\0", 1)
+        message = json.loads(text)
+        if message.get("method") == "Page.frameNavigated":
+            self.addresses[message["sessionId"]] = message["params"]["frame"]["url"]
+        return message
 
 
 class Tab:
@@ -90,7 +95,7 @@ class Tab:
         return self.browser.call(method, self.session, **params)
 
     def run(self, code):
-        reply = self.call("Runtime.evaluate", expression=code, returnByValue=True)
+        reply = self.call("Runtime.evaluate", expression=code, returnByValue=True, awaitPromise=True)
         assert "exceptionDetails" not in reply, reply
         return reply["result"].get("value")
 
@@ -101,8 +106,14 @@ class Tab:
             time.sleep(0.005)
 
     def visit(self, query=""):
-        self.call("Page.navigate", url="about:blank")
-        self.call("Page.navigate", url=self.browser.address + query)
+        self.load("Page.navigate", url=self.browser.address + query)
+
+    def load(self, method, **params):
+        # A call that's made before the new page has replaced the old may never be answered.
+        self.browser.addresses[self.session] = ""
+        self.call(method, **params)
+        while not self.browser.addresses[self.session].startswith(self.browser.address):
+            self.browser.read()
         self.wait_for(".playbill")
 
     def wait_for(self, selector):
@@ -114,7 +125,7 @@ class Tab:
 
     def click(self, selector, index=0):
         self.run(f"document.querySelectorAll({json.dumps(selector)})[{index}].click()")
-        time.sleep(0.01)
+        self.run("new Promise(drawn => setTimeout(() => setTimeout(drawn)))")
 
     def press(self, label):
         self.click("button", self.texts("button").index(label))

@@ -37,8 +37,7 @@ def she_stops_when_another_tab_turns_the_sound_off(browser):
 
 def she_stops_at_a_reload(browser):
     tab = listen_to_her(browser)
-    tab.call("Page.reload")
-    tab.wait_for(".playbill")
+    tab.load("Page.reload")
     assert tab.run("sessionStorage.voice") == "silent"
 
 
