@@ -158,3 +158,12 @@ button.big { height: auto; min-height: 3.2rem; padding-inline: 1.6rem; font-size
     text-align: start;
   }
 }
+
+/* A phone with large text. The second range is empty at 16 pixels, and allows for wide fonts. */
+@media (width < 20rem), (352px <= width < 22rem) {
+  .marquee { display: flex; flex-wrap: wrap }
+  .tools { margin-inline-start: auto }
+  button.big { max-width: 100%; padding-inline: 0.8rem; white-space: normal }
+  .portrait { grid-template-columns: 3.6rem 1fr }
+  .portrait figcaption, .speech { padding-inline: 0.8rem }
+}

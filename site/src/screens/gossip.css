@@ -31,3 +31,12 @@
   .responses { width: 100% }
   .responses button.big, .responses .ghost { padding-inline: 0.6rem }
 }
+
+/* A phone with large text, as in style.css. */
+@media (width < 20rem), (352px <= width < 22rem) {
+  .responses { flex-direction: column }
+  .responses .ghost { min-height: 2.4rem }
+
+  /* A long speech may fill the log, so the fade stops short of its first line. */
+  .log { min-height: 16rem; padding-top: 1rem; mask-image: linear-gradient(transparent, black 1rem) }
+}

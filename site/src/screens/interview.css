@@ -73,3 +73,9 @@ h2 small {
   .statement { gap: 0.7rem }
   .lineup { grid-auto-flow: row; grid-template-columns: 1fr 1fr }
 }
+
+/* A phone with large text, as in style.css. */
+@media (width < 20rem), (352px <= width < 22rem) {
+  .sources { grid-template-columns: 1fr }
+  .sources button:last-child { grid-column: auto }
+}
