@@ -1,5 +1,6 @@
 #!/usr/bin/env python3
-"""Plays the built site in real tabs, with a stand-in for the browser's speech."""
+"""Plays the built site in real tabs, with real storage and a stand-in for the browser's speech."""
+import json
 import sys
 
 sys.dont_write_bytecode = True
@@ -47,7 +48,77 @@ def she_stops_when_the_tab_goes_elsewhere(browser):
     assert tab.run("sessionStorage.voice") == "silent"
 
 
+def fill_storage(tab, room=0):
+    """Leaves room for just that many characters."""
+    tab.run("""{
+      let filler = "";
+      for (let size = 1 << 23; size > 0; size >>= 1) {
+        try {
+          localStorage.filler = filler + "x".repeat(size);
+          filler = localStorage.filler;
+        } catch {}
+      }
+    }""")
+    tab.run(f"void (localStorage.filler = localStorage.filler.slice({room}))")
+
+
+def finish(tab):
+    """Plays from the playbill, and returns the case's number and whether its report has a warning."""
+    tab.press("Raise the curtain")
+    tab.wait_for(".conversation")
+    tab.press("Make your excuses")
+    while tab.texts(".lineup"):
+        tab.click(".lineup input")
+        tab.press("I saw it")
+    result = number_shown(tab), "couldn’t be saved" in tab.texts(".record")[0]
+    tab.press("Take another case")
+    return result
+
+
+def number_shown(tab):
+    return int(tab.texts(".case-number")[0].split()[-1])
+
+
+def numbers_stored(tab, key, field):
+    return sorted(it["case_number"] for it in json.loads(tab.run(f"localStorage.{key}"))[field])
+
+
+def a_case_that_fits_is_saved_though_those_before_it_do_not(browser):
+    tab = Tab(browser)
+    tab.visit()
+    fill_storage(tab)
+    waiting = [finish(tab) for _ in range(3)]
+    assert all(has_warning for _, has_warning in waiting)
+
+    # A viewing takes about 40 characters, and a statement about 450.
+    fill_storage(tab, room=70)
+    viewed, has_warning = finish(tab)
+    assert has_warning and numbers_stored(tab, "viewings", "cases") == [viewed]
+    fill_storage(tab, room=900)
+    saved, has_warning = finish(tab)
+    assert not has_warning and numbers_stored(tab, "casebook", "entries") == [saved]
+
+    tab.run("delete localStorage.filler")
+    last, has_warning = finish(tab)
+    everything = sorted([number for number, _ in waiting] + [viewed, saved, last])
+    assert not has_warning and numbers_stored(tab, "casebook", "entries") == everything
+    assert numbers_stored(tab, "viewings", "cases") == everything
+
+
+def the_last_two_numbers_are_found_and_then_any_will_do(browser):
+    tab, left = Tab(browser), [123, 45_678]
+    tab.visit()
+    cases = [{"bill": "gala", "case_number": n} for n in range(1, 100_000) if n not in left]
+    text = json.dumps({"cases": cases}, separators=(",", ":"))
+    tab.run(f"void (localStorage.viewings = {json.dumps(text)})")
+    tab.visit()
+    assert sorted([finish(tab), finish(tab)]) == [(number, False) for number in left]
+    assert 1 <= number_shown(tab) <= 99_999
+
+
 for check in [
+    a_case_that_fits_is_saved_though_those_before_it_do_not,
+    the_last_two_numbers_are_found_and_then_any_will_do,
     she_stops_when_another_tab_turns_the_sound_off,
     she_stops_at_a_reload,
     she_stops_when_the_tab_goes_elsewhere,
