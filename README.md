@@ -11,11 +11,13 @@ If you make your excuses, her retelling is just what she had said by then. A lie
 
 Your results are kept in the browser. A statement counts toward them only if it follows the first raising of that case's curtain there, whichever tab finishes first. A case is its number and its show together, and looking at its playbill uses nothing up. A later viewing gets a full report, which says that it wasn't counted. Any case that's in your record counts as seen.
 
+If there's no room to save a statement that counts, its report says so. It stays in that tab's record, and is saved with the next statement there that counts and can be saved, unless you close or reload the tab first. A viewing that can't be saved waits in the same way, without a word.
+
 Your record has three bars for what she did with a detail, and two for whether you said you saw it or only heard it. It also compares your misses with luck. It's at the foot of each report, and once a case has counted, the playbill opens it too, which uses nothing up.
 
-Once the curtain has risen, a reload abandons the case and gives you a fresh one, even if you came by a link. Mrs. Prattle ignores a reply, or your excuses, within half a second of the last reply. Sound is off until you turn it on.
+Once the curtain has risen, a reload abandons the case and gives you a fresh one, even if you came by a link. A fresh case has a number that this browser hasn't seen at any of the three shows, as long as there is one. Mrs. Prattle ignores a reply, or your excuses, within half a second of the last reply. Sound is off until you turn it on. She stops as soon as any tab turns it off, and whenever you leave her. Every screen fits a phone 390 wide, with the browser's text at up to 24 pixels.
 
-The page is HTML and SVG, and is written in Stet, whose pages are experimental. It needs Node 22.15 or later to run, and some of its tests need Chromium.
+The page is HTML and SVG, and is written in Stet, whose pages are experimental. It needs Node 22.15 or later to run, and some of its tests need Chromium and Python 3.10 or later.
 
     stet run --watch       # serves it at http://127.0.0.1:8080
     stet prove             # proves the claims
@@ -29,15 +31,19 @@ The page is HTML and SVG, and is written in Stet, whose pages are experimental. 
 - Her story may contradict itself. A witness who catches her out has earned it.
 - A reload or Start over drops an unfinished statement without asking.
 - A screen reader gets the show at the same pace as anyone, which at a gala is a sentence every 1.8 seconds.
-- The page knows of an earlier viewing only if the browser kept it. If storage was full then, or has since been damaged or cleared, the next viewing may pass for the first. The report comes either way.
+- The page knows of an earlier viewing only if the browser kept it. If storage was full then, or has since been damaged or cleared, the next viewing may pass for the first, and its number may be offered as fresh. The report comes either way.
+- A damaged record is set aside without a word.
+- A browser has no lock on its storage, so if two tabs save within a few milliseconds, one save may be lost. A browser that's killed may lose its last minute of saves.
+- An error that follows from her lie about another moment is a lapse, and the headline may call it your own.
+- With forced colors, the pick in a line-up barely shows, and the bars keep only their words.
 - The comparison with luck takes all wrong choices to be equally tempting.
-- If a tab is still running the page from before guesses, and finishes a case, it saves the record in the older form. Every case keeps its sworn answers in the first three bars, but guesses, misses and what was seen or heard are lost.
+- If a tab is still running the page from before guesses, and finishes a case after a newer tab has saved one, the guesses are kept. The old tab's own case isn't saved, and a notice says so.
 
 ## The rules that it keeps
 
 The proofs are about the game's rules, in site/src/rules, and they share three gaps.
 
-- They stop short of the page. What it draws, says and saves is only tested, and so is that each button takes the right step. Two small proofs about the page are marked below, and rest on Stet's experimental model of one.
+- They stop short of the page. What it draws, says and saves is only tested, and so is that each button takes the right step. Three small proofs about the page are marked below, and rest on Stet's experimental model of one.
 - They don't say that a case can always be made, or that it has a blackout, all its questions or any lies. A script checks that instead, for every case (see "Checked at run time").
 - They trust rules/directions.stet for what each event means: who does what, and where each prop goes. It's written apart from the code that it checks.
 
@@ -67,8 +73,8 @@ The proofs are about the game's rules, in site/src/rules, and they share three g
 **Making your excuses always leads to question 1, with nothing answered, and with every question still to come.** The rules above then hold of what she had said.
 
 - *Proved:* You get there with the same play and the same questions. You're judged against every lie that she had told, and none that she hadn't. The line-ups are the same too, apart from a prop that she invents twice (see Limits).
-- *Proved of the page:* Your excuses run the code that's meant to stop her voice. That it does stop her is neither proved nor tested, and it doesn't if another tab has just turned the sound off (see REVIEWS.md).
-- *Only tested:* When the button shows, when it's ignored, its place by Tab and its fit on a phone. The report gives the number of details that she had changed, and tells a moment that she skipped from one that she never reached.
+- *Proved of the page:* Your excuses run the code that's meant to stop her voice.
+- *Only tested:* That it does stop her, as do the other ways of leaving her, and turning Sound off in any tab. When the button shows, when it's ignored, its place by Tab and its fit on a phone. The report gives the number of details that she had changed, and tells a moment that she skipped from one that she never reached.
 
 **A witness who hears her out gets the report and the record that they did before there were excuses.**
 
@@ -94,7 +100,18 @@ The proofs are about the game's rules, in site/src/rules, and they share three g
 **A statement made after a second viewing never changes the record.** Each tab is judged by its own viewing. So the tab that raised the curtain first still counts, even if you've since seen the answers in another.
 
 - *Proved:* Your record and your list of shows seen both start empty. A viewing is the first exactly when its case is in neither, and no later step changes that. Each viewing puts its case on the list, and adds or removes no other. A statement counts, once, if its viewing was the first and its case isn't yet in the record. Any other changes nothing.
-- *Only tested:* The page notes a viewing whenever the curtain rises, and judges the statement by that viewing. The list and the record are saved, and tabs share them. If the browser loses them, a second viewing can count (see Limits). Showing the record is only tested too, as are the controls, and that opening it from the playbill uses nothing up.
+- *Only tested:* The page notes a viewing whenever the curtain rises, and judges the statement by that viewing. A viewing is saved whenever there's room as its curtain rises, whatever failed before, and tabs share the list and the record. If the browser loses them, a second viewing can count (see Limits). Showing the record is only tested too, as are the controls, and that opening it from the playbill uses nothing up.
+
+**A statement that counts is either saved, or its report says that it wasn't. No save loses a case that was already saved.**
+
+- *Proved:* Adding a tab's cases to a record leaves every case that was there as it was. Each of the others comes in whole, unless the record already has that case. Adding a tab's viewings to a list gives just those that were in either.
+- *Only tested:* Every save adds to the newest saved record in that way, and the report warns exactly when it failed. Two tabs take drawn turns against a plain model, with storage full at some, and a script tries storage that has room for just one case.
+
+**The page never chooses a number that you've seen, while another is left.**
+
+- *Proved:* The rule gives a number from 1 to 99,999. It's in your record or your list of shows seen, at any show, only if they all are.
+- *Proved of the page:* Nothing else draws on the browser's random numbers.
+- *Only tested:* Every way of getting a fresh case uses that rule, with the newest record and list, and with what the tab couldn't save.
 
 *Checked at run time:* A step that's taken out of turn, such as an answer during the show, panics, and so does recording a miss whose line-up isn't of three or four. The generator panics if a plot gets stuck, if Mrs. Prattle has no believable lie, or if she leaves too few props to fill a line-up. So test/every_case.stet generates all 299,997 cases, and checks that each has its blackout, its questions, its false details and its full line-ups, which stay full if she's stopped after any prop that she invents.
 
@@ -104,8 +121,9 @@ The proofs are about the game's rules, in site/src/rules, and they share three g
 - **Old links.** rules/links.tests holds cases 1 to 50 of each show to the play that they've always had. Those that always asked about the theft are held to their questions and her story too, and to their line-ups, apart from the wrong props.
 - **Acting.** motion/rehearsal.tests acts every gag from every starting position.
 - **Pictures.** screens/tour.tests plays four cases, which between them have every gag, puppet, prop, box and hat. It knows a drawing by one telltale shape, listed in art/landmarks.tests, so it can't say that the fish looks like a fish. It looks for anything in the way only at each gag's climax, at the middle of each drawing, and in one size of window for each case.
+- **Large text.** test/large_text.py measures every word and control on every screen, 390 wide, at each size of text from 16 to 24. It plays nine cases, in whichever of the page's fonts the machine has.
 
-The page has been tried only in Chromium. A test plays a case with the sound on, but nobody has listened to it, or tried the page with a screen reader.
+The page has been tried only in Chromium. The tests of her voice listen to a stand-in, and nobody has listened to the real sound, or tried the page with a screen reader.
 
 ## The code
 
@@ -116,5 +134,6 @@ The page has been tried only in Chromium. A test plays a case with the sound on,
 | art/ | The SVG drawings. |
 | screens/ | The screens, each with its styles and its page tests. |
 | session.stet | The case in hand, and the saved record. |
+| journal.stet | Adds to the saved record or the list of shows seen, and holds on to what couldn't be saved. |
 
 It uses Stet's look, icons, dialog, tabs and toasts. It leaves out extra/data_table, since the answers are shown as pairs of animations and the record as five bars, so there's no table. It leaves out widgets/shortcuts, since each screen has only a few native controls, which the keyboard already reaches.
