@@ -11,7 +11,7 @@ If you make your excuses, her retelling is just what she had said by then. A lie
 
 Your results are kept in the browser. A statement counts toward them only if it follows the first raising of that case's curtain there, whichever tab finishes first. A case is its number and its show together, and looking at its playbill uses nothing up. A later viewing gets a full report, which says that it wasn't counted. Any case that's in your record counts as seen.
 
-If there's no room to save a statement that counts, its report says so. It stays in that tab's record, and is saved with the next statement there that counts and can be saved, unless you close or reload the tab first. A viewing that can't be saved waits in the same way, without a word.
+If there's no room to save a statement that counts, its report says so. It stays in that tab's record, and is saved with the next statement there that counts and can be saved, unless you close or reload the tab first. A second viewing's statement doesn't save those that are waiting. If there's room only for the new case, it's saved alone, and the others go on waiting. A viewing that can't be saved waits in the same way, without a word.
 
 Your record has three bars for what she did with a detail, and two for whether you said you saw it or only heard it. It also compares your misses with luck. It's at the foot of each report, and once a case has counted, the playbill opens it too, which uses nothing up.
 
