@@ -1,7 +1,6 @@
-import test_tabs { css, open_tab, wait }
-import ./screens/visits {
-  a_muddle, finish_case, give_answers, hear_her_out, meet_bystander, meet_constable, start_show,
-}
+import test_tabs { css, open_tab }
+import ./testing/matinee_7 { a_muddle }
+import ./testing/steps { give_answers, hear_her_out, open_case, play_to }
 
 with test_tabs
 
@@ -19,21 +18,20 @@ test "a damaged link gives an ordinary case" {
 }
 
 test "a reload doesn't show a friend the same farce again, once they've read a question" {
-  tab = meet_constable()
+  tab = play_to(open_case(), :interview)
   tab.reload()
   expect tab.texts(css(".case-number")) != ["Case no. 7"]
 }
 
 test "once the curtain has risen, a reload or starting over gives a fresh case, at every step" {
   set_time_limit(120s)
-  step = each("Watch", "Listen", "Testify", "Replay")
-  tab = match step {
-    "Watch" => start_show()
-    "Listen" => meet_bystander()
-    "Testify" => meet_constable()
-    else => finish_case(a_muddle)
-  }
-
+  (phase, step) = each(
+    (Phase.show, "Watch"),
+    (Phase.gossip, "Listen"),
+    (Phase.interview, "Testify"),
+    (Phase.report, "Replay"),
+  )
+  tab = play_to(open_case(), phase)
   expect tab.texts(css(".case-number, [aria-current=step]")) == ["Case no. 7", step]
   if each(true, false) { tab.reload() } else { tab.click("Start over") }
   expect tab.is_visible("Raise the curtain") and tab.texts(css(".case-number")) != ["Case no. 7"]
@@ -66,17 +64,15 @@ test "a notice says so if the choice of sound can't be saved" {
 
 test "a whole case can be played on a phone, with the sound on" {
   set_time_limit(120s)
-  tab = open_tab("/?case=7")
+  tab = open_case()
   tab.resize(360, 740)
-  tab.set_frame_rate(5)
   tab.click("Sound")
   expect not tab.overflows_horizontally(css("html"))
-  tab.click("Raise the curtain")
+  play_to(tab, :show)
   expect not tab.overflows_horizontally(css("html"))
-  wait(40s)
   hear_her_out(tab)
   expect not tab.overflows_horizontally(css("html"))
-  tab.click("Face the constable")
+  play_to(tab, :interview)
   expect not tab.overflows_horizontally(css("html"))
   give_answers(tab, a_muddle)
   expect not tab.overflows_horizontally(css("html"))
@@ -85,13 +81,10 @@ test "a whole case can be played on a phone, with the sound on" {
 
 test "clicking about at random breaks nothing, at any step" {
   set_time_limit(120s)
-  step = each("Watch", "Testify", "Replay")
-  tab = match step {
-    "Watch" => start_show()
-    "Testify" => meet_constable()
-    else => finish_case(a_muddle)
-  }
-
+  (phase, step) =
+    each((Phase.show, "Watch"), (Phase.interview, "Testify"), (Phase.report, "Replay"))
+  tab = open_case()
+  if phase == :report { give_answers(tab, a_muddle) } else { play_to(tab, phase) }
   expect tab.texts(css("[aria-current=step]")) == [step]
   tab.run_random_steps(40)
 }

@@ -1,14 +1,12 @@
 // What the browser remembers, when there are several tabs and storage is sometimes full.
 import json { Json }
 import random
-import test_tabs { BrowserTab, css, open_blank_tab, open_tab }
-import ./screens/visits { hurry_to_constable, hurry_to_report }
+import test_tabs { BrowserTab, css, open_blank_tab }
+import ./testing/steps { hurry_to_report, number_shown, open_case, play_to }
 
 with test_tabs
 
 const warning = "This statement couldn’t be saved on this device."
-
-fn open_matinee(number: Int) -> BrowserTab { open_tab("/?case={number}&show=matinee") }
 
 fn finish_another(tab: BrowserTab) {
   tab.click("Take another case")
@@ -27,7 +25,7 @@ fn reload_record(tab: BrowserTab) -> List<Text> {
 }
 
 fn finish_with_storage_full() -> BrowserTab {
-  tab = open_matinee(7)
+  tab = open_case()
   tab.set_storage_full(true)
   hurry_to_report(tab)
   tab
@@ -38,8 +36,7 @@ test "a tab whose save failed saves again, beside what another tab has saved mea
   first = finish_with_storage_full()
   first_notes = record_notes(first)
   first.set_storage_full(false)
-  second = open_matinee(3)
-  hurry_to_report(second)
+  second = hurry_to_report(open_case(:matinee, 3))
   second.close()
   for cases in 3..=5 {
     finish_another(first)
@@ -66,8 +63,7 @@ test "two tabs that take turns after a failed save keep every answer once" {
   set_time_limit(120s)
   first = finish_with_storage_full()
   first.set_storage_full(false)
-  second = open_matinee(3)
-  hurry_to_report(second)
+  second = hurry_to_report(open_case(:matinee, 3))
   finish_another(first)
   finish_another(second)
   for tab in [first, second] {
@@ -79,17 +75,17 @@ test "two tabs that take turns after a failed save keep every answer once" {
 
 test "a viewing is remembered if there's room, though an earlier one in that tab wasn't" {
   set_time_limit(120s)
-  first = open_matinee(7)
+  first = open_case()
   first.set_storage_full(true)
   first.click("Raise the curtain")
   first.click("Start over")
   first.set_storage_full(false)
-  second = open_matinee(3)
+  second = open_case(:matinee, 3)
   second.click("Raise the curtain")
   second.close()
 
   number = number_shown(first)
-  hurry_to_constable(first)
+  play_to(first, :interview)
   first.click("Start over")
   for seen in [number, 3, 7] {
     first.visit("/?case={seen}&show=matinee")
@@ -119,10 +115,6 @@ fn numbers_in_record(tab: BrowserTab) -> List<Int> {
 fn numbers_in_viewings(tab: BrowserTab) -> List<Int> {
   text = tab.stored(:local, "viewings") else return []
   json.decode<StoredViewings>(text).cases.map(it => it.case_number).sorted()
-}
-
-fn number_shown(tab: BrowserTab) -> Int {
-  tab.texts(css(".case-number"))[0].replace("Case no. ", "").to_int() else panic("no case number")
 }
 
 type Side = left | right
@@ -160,7 +152,7 @@ test "however two tabs take turns, a statement is saved or says that it wasn't, 
   seed = each(0..8)
 
   // In half the runs, both tabs begin with the same case.
-  tabs = [open_matinee(7), open_matinee(if seed % 2 == 0 { 7 } else { 3 })]
+  tabs = [open_case(), open_case(:matinee, if seed % 2 == 0 { 7 } else { 3 })]
   var viewings = Kept {}, record = Kept {}
   for turn in draw_turns(seed, 8) {
     tab = tabs[Int(turn.side)]
@@ -188,7 +180,7 @@ test "however two tabs take turns, a statement is saved or says that it wasn't, 
 
 test "however two tabs take turns, every viewing is saved that there's room for, and none is lost" {
   set_time_limit(120s)
-  tabs = [open_matinee(7), open_matinee(7)]
+  tabs = [open_case(), open_case()]
   var viewings = Kept {}
   for turn in draw_turns(each(0..4), 30) {
     tab = tabs[Int(turn.side)]
@@ -272,7 +264,7 @@ test "however the page comes to choose, it finds the one number that's left" {
 
 test "a tab that was frozen while others played doesn't offer what they saw" {
   set_time_limit(120s)
-  tab = open_matinee(7)
+  tab = open_case()
   tab.click("Raise the curtain")
   (key, text) = each(
     ("casebook", record_of(numbers(1, last_case_number - 1))),

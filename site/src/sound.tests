@@ -1,6 +1,6 @@
 import random
 import test_tabs { BrowserTab, css, open_tab, wait }
-import ./screens/visits { hear_her_out, meet_bystander, reply_to_her }
+import ./testing/steps { hear_her_out, open_case, play_to, reply_to_her }
 
 // She never comes to the end of a speech by herself.
 shared type FakeVoice { saying: Text? = none }
@@ -17,10 +17,9 @@ fn is_speaking() -> Bool { Voice.saying is not none }
 
 // Takes a tab to her first remark, with the sound on.
 fn listen_to_her() -> BrowserTab {
-  tab = meet_bystander()
+  tab = play_to(open_case(), :gossip)
   tab.click("Sound")
   reply_to_her(tab)
-  tab
 }
 
 test "she reads each speech aloud, and stops when the witness moves on" {
@@ -53,7 +52,7 @@ test "she's speaking exactly while the sound is on and the witness is with her" 
   set_time_limit(120s)
   seed = each(1..=4)
   var rng = random.new(seed), is_wanted = false
-  tab = meet_bystander()
+  tab = play_to(open_case(), :gossip)
   for _ in 0..40 {
     match Step.all[rng.below(Step.all.size)] {
       :reply => if tab.count(css(".reply")) < 5 { reply_to_her(tab) }

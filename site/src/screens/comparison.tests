@@ -5,14 +5,16 @@ import ../rules/event { Event, Role, all_events }
 import ../rules/inquiry { Inquiry }
 import ../rules/question { prompt }
 import ../rules/troupe { Prop, Puppet }
-import ./visits { give_answers, meet_constable }
+import ../testing/steps { give_answers, open_case, play_to }
 
 with test_tabs
 
 // Answers a case truly, and watches the replay of one answer to its end.
 fn watch_replay(bill: Bill, case_number: Int, question: Int) -> BrowserTab {
-  tab = meet_constable(bill, case_number)
-  give_answers(tab, Inquiry(bill, case_number).questions.map(it => it.truth.title()))
+  tab = give_answers(
+    open_case(bill, case_number),
+    Inquiry(bill, case_number).questions.map(it => it.truth.title()),
+  )
   tab.click("{question + 1}. Right")
   wait(10s)
   expect tab.count(css(".ring")) == 2
@@ -80,7 +82,7 @@ test "the replay of any question about who got a prop ends with the prop in thei
 
 test "someone who wants less motion gets the catch as a still picture, at once" {
   set_time_limit(120s)
-  tab = meet_constable(:matinee, 10)
+  tab = play_to(open_case(:matinee, 10), :interview)
   tab.set_reduced_motion(true)
   give_answers(tab, Inquiry(:matinee, 10).questions.map(it => it.truth.title()))
   expect tab.count(css(".ring")) == 2 and is_drawn_holding(tab, :ghost, :carrot)

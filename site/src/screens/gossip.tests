@@ -1,11 +1,11 @@
-import test_tabs { css, open_tab, wait }
-import ./visits { give_answers, hear_her_out, meet_bystander, reply_to_her, the_truth }
+import test_tabs { css, wait }
+import ../testing/matinee_7 { the_truth }
+import ../testing/steps { give_answers, hear_her_out, open_case, play_to, reply_to_her }
 
 with test_tabs
 
 test "she retells the lit beats in order, changing two and leaving out two" {
-  tab = meet_bystander()
-  hear_her_out(tab)
+  tab = hear_her_out(open_case())
   expect tab.texts(css(".speech")) == [
     greeting,
     "First up pops Judy, bowing like royalty. In comes Mr. Punch, waving a broom about.",
@@ -19,14 +19,14 @@ test "she retells the lit beats in order, changing two and leaving out two" {
 
 test "a double click skips nothing that she says" {
   set_time_limit(120s)
-  tab = meet_bystander()
+  tab = play_to(open_case(), :gossip)
   tab.double_click("Go on…")
   expect tab.has_text(css(".log"), "First up pops Judy")
 }
 
 test "on a phone, a double click doesn't scroll her false account of the theft out of sight" {
   set_time_limit(120s)
-  tab = meet_bystander()
+  tab = play_to(open_case(), :gossip)
   tab.resize(375, 553)
   for reply in ["Go on…", "You don’t say!"] {
     tab.click(reply)
@@ -47,7 +47,7 @@ test "however a reply is pressed twice, each speech in turn can be read from its
   (press, width, height) = each(("click", 1280, 800), ("tap", 320, 480), ("enter", 667, 320))
 
   // This case has one of her longest speeches.
-  tab = meet_bystander(:matinee, 1683)
+  tab = play_to(open_case(:matinee, 1683), :gossip)
   tab.resize(width, height)
   reply = css(".conversation .primary")
   for speech in speeches_for(Inquiry(:matinee, 1683))[1..] {
@@ -68,12 +68,11 @@ test "however a reply is pressed twice, each speech in turn can be read from its
 const excuses = "Make your excuses"
 
 test "the excuses are there from her greeting until her goodbye, and on no other screen" {
-  tab = open_tab("/?case=7&show=matinee")
-  tab.set_frame_rate(5)
+  tab = open_case()
   expect not tab.is_visible(excuses)
-  tab.click("Raise the curtain")
+  play_to(tab, :show)
   expect not tab.is_visible(excuses)
-  wait(40s)
+  play_to(tab, :gossip)
   for reply in replies {
     expect tab.texts(css(".conversation button")) == [reply, excuses]
     reply_to_her(tab)
@@ -88,7 +87,7 @@ test "the excuses are there from her greeting until her goodbye, and on no other
 }
 
 test "excuses at her greeting lead to the first question, and are for that visit only" {
-  tab = meet_bystander()
+  tab = play_to(open_case(), :gossip)
   tab.click(excuses)
   expect tab.texts(css(".statement h2 > *"))
     == ["Question 1 of 6", "What was the Doctor carrying, upon arrival?"]
@@ -96,14 +95,13 @@ test "excuses at her greeting lead to the first question, and are for that visit
   expect tab.count(css(".lineup input:checked")) == 0
 
   tab.click("Start over")
-  tab.click("Raise the curtain")
-  wait(40s)
+  play_to(tab, :gossip)
   expect tab.texts(css(".speech")) == [greeting]
   expect tab.texts(css(".conversation button")) == ["Go on…", excuses]
 }
 
 test "excuses are ignored within half a second of a reply" {
-  tab = meet_bystander()
+  tab = play_to(open_case(), :gossip)
   tab.click("Go on…")
   (too_soon, later) = each((200ms, 1s), (490ms, 20ms))
   wait(too_soon)
@@ -116,7 +114,7 @@ test "excuses are ignored within half a second of a reply" {
 }
 
 test "pressing Enter again and again still hears her out" {
-  tab = meet_bystander()
+  tab = play_to(open_case(), :gossip)
   for speech in speeches_for(Inquiry(:matinee, 7)) {
     expect tab.texts(css(".speech:last-child")) == [speech]
     tab.press("enter")
@@ -128,7 +126,7 @@ test "pressing Enter again and again still hears her out" {
 
 test "on a phone both buttons are in view, and the excuses are next by Tab" {
   set_time_limit(120s)
-  tab = meet_bystander(:gala, 1)
+  tab = play_to(open_case(:gala, 1), :gossip)
   tab.resize(390, 664)
   for label in ["Go on…", excuses] {
     box = tab.bounding_box(label)
@@ -150,7 +148,7 @@ test "on a phone both buttons are in view, and the excuses are next by Tab" {
 
 test "every reply fits beside the excuses, and covers the place where the first one was" {
   set_time_limit(120s)
-  tab = meet_bystander()
+  tab = play_to(open_case(), :gossip)
   tab.resize(each(320, 390, 720, 1280), 800)
   first = tab.bounding_box("Go on…")
   for _ in 0..6 {

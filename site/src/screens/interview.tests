@@ -1,11 +1,11 @@
-import test_tabs { css, wait }
+import test_tabs { css }
 import ../rules/inquiry { Inquiry }
-import ./visits { give_answers, hear_her_out, meet_bystander, meet_constable }
+import ../testing/steps { give_answers, hear_her_out, open_case, play_to, swear_to_first_choice }
 
 with test_tabs
 
 test "the constable asks six questions, each with its line-up" {
-  tab = meet_constable()
+  tab = play_to(open_case(), :interview)
   expected = [
     ("What was the Doctor carrying, upon arrival?", "Lollipop, Fish, Boot, Frying pan"),
     ("What was Mr. Punch carrying, upon arrival?", "Carrot, Boot, Frying pan, Broom"),
@@ -25,14 +25,13 @@ test "the constable asks six questions, each with its line-up" {
       expect tab.attribute(css(".lineup label:nth-child({place + 1}) svg"), "data-of") == name
     }
 
-    tab.click(css(".lineup label:first-child input"))
-    tab.click("I saw it")
+    swear_to_first_choice(tab)
   }
 }
 
 test "a source can't be given without an answer, and a double click answers only once" {
   set_time_limit(120s)
-  tab = meet_constable()
+  tab = play_to(open_case(), :interview)
   expect tab.is_disabled("I saw it") and tab.is_disabled("I only heard it")
 
   // The next line-up has a boot too.
@@ -43,7 +42,7 @@ test "a source can't be given without an answer, and a double click answers only
 }
 
 test "both hints invite a guess, which needs a pick like any answer" {
-  tab = meet_constable()
+  tab = play_to(open_case(), :interview)
   expect tab.is_disabled("I’m guessing") and tab.has_text(css(".hint"), "you’re guessing")
   tab.click("Boot")
   expect tab.has_text(css(".hint"), "are you guessing?")
@@ -52,24 +51,20 @@ test "both hints invite a guess, which needs a pick like any answer" {
 }
 
 test "a statement that's abandoned isn't carried into the next case" {
-  tab = meet_constable()
+  tab = play_to(open_case(), :interview)
   tab.click("Boot")
   tab.click("I only heard it")
   tab.click("Start over")
   tab.click("Evening")
-  tab.click("Raise the curtain")
-  wait(40s)
-  hear_her_out(tab)
-  tab.click("Face the constable")
+  play_to(tab, :interview)
   expect tab.is_visible("Question 1 of 9")
 }
 
 test "the boot that she invents at matinée 2 is offered only for what the Clown balanced" {
-  tab = meet_bystander(:matinee, 2)
-  hear_her_out(tab)
+  tab = hear_her_out(open_case(:matinee, 2))
   expect tab.has_text(css(".log"), "In comes Mr. Punch, waving a fish about.")
   expect tab.has_text(css(".log"), "the Clown does that balancing act with a boot.")
-  tab.click("Face the constable")
+  play_to(tab, :interview)
   lineup = tab.texts(css(".lineup label"))
   expect lineup[1..] == ["Carrot", "Umbrella", "Fish"] and Set.of(lineup).size == 4
   expect lineup[0] != "Boot"
@@ -84,7 +79,7 @@ test "the boot that she invents at matinée 2 is offered only for what the Clown
 }
 
 test "the lollipop that she invents twice at matinée 122 is offered, and planted, both times" {
-  tab = meet_constable(:matinee, 122)
+  tab = play_to(open_case(:matinee, 122), :interview)
   interview = [
     ("Boot, Fish, Frying pan, Lollipop", "Lollipop"),
     ("The Doctor, Mr. Punch, Judy, The Clown", "The Doctor"),
@@ -103,7 +98,7 @@ test "the lollipop that she invents twice at matinée 122 is offered, and plante
 }
 
 test "the constable asks who stole the sausages at matinée 3" {
-  tab = meet_constable(:matinee, 3)
+  tab = play_to(open_case(:matinee, 3), :interview)
   var thieves = List<Text>()
   for question in Inquiry(:matinee, 3).questions {
     if tab.is_visible("Who crept up on tiptoe and stole the sausages?") {

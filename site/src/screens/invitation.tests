@@ -1,20 +1,15 @@
-import test_tabs { BrowserTab, css, open_tab, wait }
-import ./visits { hear_her_out }
+import test_tabs { BrowserTab, css, open_tab }
+import ../testing/steps { hear_her_out, play_to, swear_to_first_choice }
 
 with test_tabs
 
 // Plays a gala night from the playbill to the report, and returns all that was said and asked.
 fn transcript(tab: BrowserTab) -> List<Text> {
-  tab.set_frame_rate(5)
-  tab.click("Raise the curtain")
-  wait(40s)
-  hear_her_out(tab)
-  var lines = tab.texts(css(".speech"))
-  tab.click("Face the constable")
+  var lines = hear_her_out(tab).texts(css(".speech"))
+  play_to(tab, :interview)
   for _ in 0..12 {
     lines.append(tab.texts(css("#question, .lineup label")))
-    tab.click(css(".lineup label:first-child input"))
-    tab.click("I saw it")
+    swear_to_first_choice(tab)
   }
 
   lines

@@ -1,9 +1,8 @@
 import json
-import test_tabs { BrowserTab, css, open_tab, wait }
-import ./visits {
-  a_muddle, finish_case, finish_with_one_of_each, give_answers, hear_her_out, her_story,
-  make_excuses_after, meet_bystander, meet_constable, reply_to_her, start_show, the_truth,
-}
+import test_tabs { BrowserTab, css, open_tab }
+import ../rules/progress { Phase }
+import ../testing/matinee_7 { a_muddle, give_one_of_each, her_story, the_truth }
+import ../testing/steps { give_answers, make_excuses, open_case, play_to, reply_to_her }
 
 with test_tabs
 
@@ -19,31 +18,18 @@ const true_record: List<Text> = ["2 right", "2 right", "2 right", "6 right", "No
 const seen_notice = "You’ve seen this show before, so this statement isn’t in your record."
 const empty_notice = "No case has counted yet."
 
-// Takes a tab whose curtain has risen.
-fn play_to_constable(tab: BrowserTab) {
-  tab.set_frame_rate(5)
-  wait(40s)
-  hear_her_out(tab)
-  tab.click("Face the constable")
-}
-
-fn play_to_report(tab: BrowserTab, choices: [Str]) {
-  play_to_constable(tab)
-  give_answers(tab, choices)
-}
-
 test "the record is kept, and a second try at a case doesn't improve it" {
-  first = finish_case(a_muddle)
+  first = give_answers(open_case(), a_muddle)
   expect first.texts(css(".legend span")) == muddled_record
   first.close()
-  second = finish_case(the_truth)
+  second = give_answers(open_case(), the_truth)
   expect second.is_visible("Your record, over 1 case")
   expect second.texts(css(".legend span")) == muddled_record
 }
 
 test "a case that another tab finishes meanwhile is added in" {
   set_time_limit(120s)
-  tab = meet_constable()
+  tab = play_to(open_case(), :interview)
   marks =
     `[{"treatment":"changed","verdict":"correct"},{"treatment":"changed","verdict":"planted"}]`
   tab.store(
@@ -64,7 +50,7 @@ test "a case that another tab finishes meanwhile is added in" {
 }
 
 test "the report still comes if the record is damaged, or can't be saved" {
-  tab = meet_constable()
+  tab = play_to(open_case(), :interview)
   if each(true, false) {
     tab.store(:local, "casebook", "sausages")
   } else {
@@ -77,11 +63,10 @@ test "the report still comes if the record is damaged, or can't be saved" {
 }
 
 test "a statement doesn't count if the witness started over and opened the link again" {
-  tab = start_show()
+  tab = play_to(open_case(), :show)
   tab.click("Start over")
   tab.visit("/?case=7&show=matinee")
-  tab.click("Raise the curtain")
-  play_to_report(tab, the_truth)
+  give_answers(tab, the_truth)
   expect tab.texts(css(".totals dd")) == ["6", "0", "0", "0"] and tab.count(css("[role=tab]")) == 6
   expect tab.texts(css(".legend span")) == [] and tab.count(css(".bar")) == 0
   expect tab.is_visible(seen_notice) and tab.is_visible(empty_notice)
@@ -89,23 +74,21 @@ test "a statement doesn't count if the witness started over and opened the link 
 }
 
 test "neither a playbill nor another show with the same number uses a case up" {
-  open_tab("/?case=7&show=matinee").close()
-  start_show(:evening).close()
-  tab = finish_case(the_truth)
+  open_case().close()
+  play_to(open_case(:evening), :show).close()
+  tab = give_answers(open_case(), the_truth)
   expect tab.is_visible("Your record, over 1 case")
   expect tab.texts(css(".legend span")) == true_record
   expect not tab.is_visible(seen_notice) and not tab.is_visible(empty_notice)
 }
 
 test "of two tabs, the one that raised the curtain first counts, though it finishes last" {
-  (first, second) = (open_tab("/?case=7&show=matinee"), open_tab("/?case=7&show=matinee"))
-  first.set_frame_rate(5)
-  first.click("Raise the curtain")
-  second.click("Raise the curtain")
-  play_to_report(second, the_truth)
+  (first, second) = (open_case(), open_case())
+  play_to(first, :show)
+  give_answers(second, the_truth)
   expect second.is_visible(seen_notice) and second.is_visible(empty_notice)
 
-  play_to_report(first, a_muddle)
+  give_answers(first, a_muddle)
   expect first.is_visible("Your record, over 1 case") and not first.is_visible(seen_notice)
   expect first.texts(css(".legend span")) == muddled_record
   expect second.texts(css(".legend span")) == muddled_record and second.is_visible(seen_notice)
@@ -122,7 +105,7 @@ const one_older = "1 older case is only in the first three bars."
 
 test "an old record still opens, and its cases count as seen" {
   open_tab("/").store(:local, "casebook", old_record)
-  tab = finish_case(the_truth)
+  tab = give_answers(open_case(), the_truth)
   expect tab.texts(css(".legend span")) == old_bars and tab.is_visible(seen_notice)
   expect tab.is_visible(one_older) and tab.texts(css(".luck")) == [no_misses]
 }
@@ -131,41 +114,34 @@ test "a statement counts exactly when no earlier visit raised the curtain, howev
   set_time_limit(120s)
 
   // A playbill that's been open all along was loaded before there was anything to remember.
-  waiting: BrowserTab? = if each(false, true) { open_tab("/?case=7") } else { none }
-  step = each("Playbill", "Watch", "Listen", "Testify", "Replay")
-  earlier = match step {
-    "Playbill" => open_tab("/?case=7&show=matinee")
-    "Watch" => start_show()
-    "Listen" => meet_bystander()
-    "Testify" => meet_constable()
-    else => finish_case(a_muddle)
-  }
-
+  waiting: BrowserTab? = if each(false, true) { open_case() } else { none }
+  phase = each(Phase.all)
+  earlier = open_case()
+  if phase == :report { give_answers(earlier, a_muddle) } else { play_to(earlier, phase) }
   match each("start over", "reload", "close", "stay") {
-    "start over" => earlier.click(if step == "Playbill" { "Evening" } else { "Start over" })
+    "start over" => earlier.click(if phase == :playbill { "Evening" } else { "Start over" })
     "reload" => earlier.reload()
     "close" => earlier.close()
     else => earlier.hide()
   }
 
-  tab = waiting else open_tab("/?case=7")
+  tab = waiting else open_case()
   record = tab.stored(:local, "casebook")
-  tab.click("Raise the curtain")
-  play_to_report(tab, the_truth)
-  bars: List<Text> = match step {
-    "Playbill" => true_record
-    "Replay" => muddled_record
+  give_answers(tab, the_truth)
+  bars: List<Text> = match phase {
+    :playbill => true_record
+    :report => muddled_record
     else => []
   }
 
   expect tab.texts(css(".legend span")) == bars
-  expect (tab.stored(:local, "casebook") == record) == (step != "Playbill")
-  expect tab.is_visible(seen_notice) == (step != "Playbill")
+  expect (tab.stored(:local, "casebook") == record) == (phase != :playbill)
+  expect tab.is_visible(seen_notice) == (phase != :playbill)
   expect tab.is_visible(empty_notice) == bars.is_empty()
 }
 
 test "the show and the report still come if storage is damaged or full before the curtain rises" {
-  tab = open_tab("/?case=7")
+  tab = open_case()
   trouble = each("casebook", "viewings", "full")
   if trouble == "full" {
     tab.set_storage_full(true)
@@ -175,7 +151,7 @@ test "the show and the report still come if storage is damaged or full before th
 
   tab.click("Raise the curtain")
   expect not tab.has_text(css("body"), "couldn't be saved")
-  play_to_report(tab, a_muddle)
+  give_answers(tab, a_muddle)
   expect tab.texts(css(".totals dd")) == ["1", "3", "2", "0"]
   expect tab.texts(css(".legend span")) == muddled_record and not tab.is_visible(seen_notice)
   expect tab.has_text(css(".record"), "couldn’t be saved") == (trouble == "full")
@@ -183,21 +159,20 @@ test "the show and the report still come if storage is damaged or full before th
 }
 
 test "a second viewing is still known for one if the record is damaged, or storage has filled up" {
-  start_show().close()
-  tab = open_tab("/?case=7")
+  play_to(open_case(), :show).close()
+  tab = open_case()
   if each(true, false) {
     tab.store(:local, "casebook", "sausages")
   } else {
     tab.set_storage_full(true)
   }
 
-  tab.click("Raise the curtain")
-  play_to_report(tab, the_truth)
+  give_answers(tab, the_truth)
   expect tab.is_visible(seen_notice) and tab.is_visible(empty_notice)
 }
 
 test "the report says so if an older page, in another tab, has recorded the same case meanwhile" {
-  tab = meet_constable()
+  tab = play_to(open_case(), :interview)
   tab.store(:local, "casebook", old_record)
   give_answers(tab, the_truth)
   expect tab.texts(css(".legend span")) == old_bars and tab.is_visible(seen_notice)
@@ -216,7 +191,7 @@ fn luck_line(picked: Str, by_luck: Str, conclusion: Str) -> Text {
 }
 
 test "guesses come last in the first three bars, and stay out of the other two" {
-  tab = finish_with_one_of_each()
+  tab = give_one_of_each(open_case())
   expect tab.texts(css(".legend span")) == one_of_each_record
   expect tab.texts(css(".legend strong")) == [
     "When she changed a detail",
@@ -230,7 +205,7 @@ test "guesses come last in the first three bars, and stay out of the other two" 
 }
 
 test "a case that's all guesses leaves two bars empty, and isn't taken for an older one" {
-  tab = finish_case(the_truth, guessed: [1, 2, 3, 4, 5, 6])
+  tab = give_answers(open_case(), the_truth, guessed: [1, 2, 3, 4, 5, 6])
   expect tab.texts(css(".legend span"))
     == ["2 guesses", "2 guesses", "2 guesses", "None yet", "None yet"]
   expect tab.count(css(".older")) == 0 and tab.texts(css(".luck")) == [no_misses]
@@ -243,8 +218,8 @@ fn take_her_word_for_the_box(tab: BrowserTab) {
 }
 
 test "what was seen, heard and missed adds up over cases" {
-  finish_with_one_of_each().close()
-  tab = meet_constable(:matinee, 3)
+  give_one_of_each(open_case()).close()
+  tab = play_to(open_case(:matinee, 3), :interview)
   take_her_word_for_the_box(tab)
   expect tab.texts(css(".legend span"))[3..] == ["6 right, 1 planted", "1 lapse, 1 planted"]
   expect tab.texts(css(".luck")) == [luck_line("3 times out of 3", "1.2", could_be_luck)]
@@ -252,7 +227,7 @@ test "what was seen, heard and missed adds up over cases" {
 
 test "an older case keeps its counts beside a new one, in the first three bars only" {
   open_tab("/").store(:local, "casebook", old_record)
-  tab = meet_constable(:matinee, 3)
+  tab = play_to(open_case(:matinee, 3), :interview)
   take_her_word_for_the_box(tab)
   expect tab.is_visible("Your record, over 2 cases") and tab.texts(css(".older")) == [one_older]
   expect tab.texts(css(".legend span"))
@@ -266,15 +241,15 @@ test "an older case keeps its counts beside a new one, in the first three bars o
 }
 
 test "two older cases are spoken of in the plural" {
-  tab = finish_case(the_truth)
+  tab = give_answers(open_case(), the_truth)
   gala = `{"bill":"gala","case_number":1,"marks":[{"treatment":"changed","verdict":"lapse"}]},`
   tab.store(:local, "casebook", old_record.replace(`"entries":[`, `"entries":[` + gala))
   expect tab.texts(css(".older")) == ["2 older cases are only in the first three bars."]
 }
 
 test "she's getting to you after three hits in line-ups of four, unless another miss goes wide" {
-  finish_with_one_of_each().close()
-  tab = meet_constable(:matinee, 3)
+  give_one_of_each(open_case()).close()
+  tab = play_to(open_case(:matinee, 3), :interview)
   (box, expected) = each(
     ("Blue starry box", luck_line("3 times out of 3", "1.0", getting_to_you)),
     ("Yellow spotted box", luck_line("3 times out of 4", "1.5", could_be_luck)),
@@ -285,9 +260,9 @@ test "she's getting to you after three hits in line-ups of four, unless another 
 
 test "the playbill opens the record once a case has counted, and that uses nothing up" {
   set_time_limit(120s)
-  expect not open_tab("/?case=7").is_visible("Your record")
-  finish_with_one_of_each().close()
-  tab = finish_case(her_story, guessed: [4, 6])
+  expect not open_case().is_visible("Your record")
+  give_one_of_each(open_case()).close()
+  tab = give_answers(open_case(), her_story, guessed: [4, 6])
   expect tab.is_visible("Right about all you swore to.") and tab.is_visible(seen_notice)
   expect tab.texts(css(".totals dd")) == ["4", "0", "0", "2"]
 
@@ -298,16 +273,14 @@ test "the playbill opens the record once a case has counted, and that uses nothi
   tab.click("Close")
   expect tab.count(css(".record")) == 0 and tab.is_visible("Case no. 3")
 
-  tab.click("Raise the curtain")
-  play_to_constable(tab)
   take_her_word_for_the_box(tab)
   expect tab.texts(css(".legend span"))[3..] == ["6 right, 1 planted", "1 lapse, 1 planted"]
   expect tab.texts(css(".luck")) == [luck_line("3 times out of 3", "1.2", could_be_luck)]
 }
 
 test "the playbill's record forgets a second viewing, and keeps the show that was chosen" {
-  finish_case(a_muddle).close()
-  tab = finish_case(the_truth)
+  give_answers(open_case(), a_muddle).close()
+  tab = give_answers(open_case(), the_truth)
   tab.click("Take another case")
   tab.click("Gala night")
   case_number = tab.texts(css(".case-number"))
@@ -319,7 +292,7 @@ test "the playbill's record forgets a second viewing, and keeps the show that wa
 
 test "guessing and the playbill's record work by keyboard, and fit a phone" {
   set_time_limit(120s)
-  tab = meet_constable()
+  tab = play_to(open_case(), :interview)
   tab.resize(390, 800)
   for _ in 0..6 {
     for key in ["tab", "space", "tab", "tab", "tab"] { tab.press(key) }
@@ -344,7 +317,7 @@ test "guessing and the playbill's record work by keyboard, and fit a phone" {
 
 test "a statement counts after excuses, and its link still gives her whole story" {
   set_time_limit(120s)
-  tab = make_excuses_after(5)
+  tab = make_excuses(open_case(), after_replies: 5)
   give_answers(tab, a_muddle)
   expect tab.texts(css(".totals dd")) == ["1", "3", "2", "0"]
   expect tab.texts(css(".legend span")) == muddled_record
@@ -352,8 +325,6 @@ test "a statement counts after excuses, and its link still gives her whole story
   expect (tab.copied() else "").ends_with("?case=7&show=matinee")
 
   tab.visit("/?case=7&show=matinee")
-  tab.click("Raise the curtain")
-  wait(40s)
   for _ in 0..6 { reply_to_her(tab) }
   tab.click("Face the constable")
   give_answers(tab, the_truth)
@@ -370,15 +341,15 @@ test "a detail that she never reached is recorded as left out, and is no miss" {
       luck_line("1 time out of 1", "0.3", could_be_luck),
     ),
   )
-  tab = make_excuses_after(replies)
+  tab = make_excuses(open_case(), after_replies: replies)
   give_answers(tab, a_muddle)
   expect tab.texts(css(".legend span"))[..3].join(" / ") == bars
   expect tab.texts(css(".luck")) == [luck]
 }
 
 test "excuses don't make a second viewing count" {
-  start_show().close()
-  tab = make_excuses_after(0)
+  play_to(open_case(), :show).close()
+  tab = make_excuses(open_case())
   give_answers(tab, the_truth)
   expect tab.is_visible(seen_notice) and tab.is_visible(empty_notice)
 }

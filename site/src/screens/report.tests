@@ -1,13 +1,11 @@
 import test_tabs { css, wait }
-import ./visits {
-  a_muddle, finish_case, finish_with_one_of_each, give_answers, her_story, make_excuses_after,
-  the_truth,
-}
+import ../testing/matinee_7 { a_muddle, give_one_of_each, her_story, the_truth }
+import ../testing/steps { give_answers, make_excuses, open_case }
 
 with test_tabs
 
 test "lapses and planted memories are counted apart" {
-  tab = finish_case(a_muddle, heard: [6])
+  tab = give_answers(open_case(), a_muddle, heard: [6])
   expect tab.texts(css(".totals div"))
     == ["Right 1", "Ordinary lapses 3", "Planted memories 2", "Guesses 0"]
   expect tab.texts(css("[role=tab]"))
@@ -17,20 +15,23 @@ test "lapses and planted memories are counted apart" {
 }
 
 test "a witness who tells the truth is perfect" {
-  tab = finish_case(the_truth)
+  tab = give_answers(open_case(), the_truth)
   expect tab.texts(css(".totals dd")) == ["6", "0", "0", "0"]
     and tab.is_visible("A perfect witness.")
   expect tab.is_visible("Mrs. Prattle changed 2 details, and none of them got into your statement.")
 }
 
 test "her false details aren't planted when they're given for other moments" {
-  tab = finish_case(["Fish", "Broom", "The Ghost", "The Ghost", "Blue starry box", "The Doctor"])
+  tab = give_answers(open_case(), [
+    "Fish", "Broom", "The Ghost", "The Ghost", "Blue starry box", "The Doctor",
+  ])
   expect tab.texts(css(".totals dd")) == ["3", "3", "0", "0"]
   expect tab.is_visible("Your mistakes were all your own.")
 }
 
 test "a false detail that's known to be hearsay is planted, but isn't called seen" {
-  tab = finish_case(
+  tab = give_answers(
+    open_case(),
     ["Fish", "Broom", "The Doctor", "Judy", "Blue starry box", "The Ghost"],
     heard: [6],
   )
@@ -41,7 +42,7 @@ test "a false detail that's known to be hearsay is planted, but isn't called see
 }
 
 test "every answer is set beside the truth and the gossip" {
-  tab = finish_case(a_muddle)
+  tab = give_answers(open_case(), a_muddle)
   expected = [
     ("1. Lapse", "a fish / a boot"),
     ("2. Lapse", "a broom / a carrot / a broom"),
@@ -58,7 +59,7 @@ test "every answer is set beside the truth and the gossip" {
 }
 
 test "the replay opens on a planted memory, and acts out both versions" {
-  tab = finish_case(a_muddle)
+  tab = give_answers(open_case(), a_muddle)
   wait(3s)
   expect tab.texts(css(".real p")) == ["Judy crept up and stole the sausages from the Ghost."]
   expect tab.texts(css(".comparison .shout")) == ["YOINK!", "YOINK!"]
@@ -76,7 +77,7 @@ test "the replay opens on a planted memory, and acts out both versions" {
 }
 
 test "a right answer is explained by its source, and by what the bystander did" {
-  tab = finish_case(the_truth, heard: [3, 5, 6])
+  tab = give_answers(open_case(), the_truth, heard: [3, 5, 6])
   rulings = [
     "Right, and all your own work.",
     "Right, and this time so was she.",
@@ -92,7 +93,7 @@ test "a right answer is explained by its source, and by what the bystander did" 
 }
 
 test "a lapse about a moment that she left out isn't compared with her version of it" {
-  tab = finish_case(a_muddle)
+  tab = give_answers(open_case(), a_muddle)
   tab.click("1. Lapse")
   expect tab.texts(css(".hearsay p")) == ["Nothing. She left this moment out."]
   expect not tab.has_text(css(".ruling"), "her version")
@@ -101,7 +102,7 @@ test "a lapse about a moment that she left out isn't compared with her version o
 }
 
 test "a guess is never right, a lapse or planted, wherever it lands" {
-  tab = finish_with_one_of_each()
+  tab = give_one_of_each(open_case())
   expect tab.texts(css(".totals dd")) == ["1", "1", "1", "3"]
   expect tab.texts(css("hgroup > *")) == [
     "You remember seeing 1 invented detail.",
@@ -126,7 +127,7 @@ test "a guess is never right, a lapse or planted, wherever it lands" {
 }
 
 test "a witness who only guesses gets no credit for being lucky" {
-  tab = finish_case(the_truth, guessed: [1, 2, 3, 4, 5, 6])
+  tab = give_answers(open_case(), the_truth, guessed: [1, 2, 3, 4, 5, 6])
   expect tab.texts(css(".totals dd")) == ["0", "0", "0", "6"]
   expect tab.texts(css("hgroup > *")) == [
     "You wouldn’t swear to a thing.",
@@ -139,7 +140,7 @@ test "a witness who only guesses gets no credit for being lucky" {
 }
 
 test "guesses that land on her version are mentioned, but don't spoil what was sworn to" {
-  tab = finish_case(her_story, guessed: [4, 6])
+  tab = give_answers(open_case(), her_story, guessed: [4, 6])
   expect tab.texts(css(".totals dd")) == ["4", "0", "0", "2"]
   expect tab.texts(css("hgroup > *")) == [
     "Right about all you swore to.",
@@ -149,14 +150,14 @@ test "guesses that land on her version are mentioned, but don't spoil what was s
 }
 
 test "one lapse, or one piece of false gossip, takes the headline from five guesses" {
-  lapsed = finish_case(a_muddle, guessed: [2, 3, 4, 5, 6])
+  lapsed = give_answers(open_case(), a_muddle, guessed: [2, 3, 4, 5, 6])
   expect lapsed.texts(css("h1")) == ["Your mistakes were all your own."]
-  misled = finish_case(a_muddle, heard: [6], guessed: [1, 2, 3, 4, 5])
+  misled = give_answers(open_case(), a_muddle, heard: [6], guessed: [1, 2, 3, 4, 5])
   expect misled.texts(css("h1")) == ["You passed on 1 piece of false gossip."]
 }
 
 test "what she said before the witness made their excuses is still planted" {
-  tab = make_excuses_after(3, case_number: 3)
+  tab = make_excuses(open_case(:matinee, 3), after_replies: 3)
   choices = ["Fish", "Judy", "The Clown", "Red striped box", "Judy", "Mr. Punch"]
   give_answers(tab, choices, heard: [4])
   expect tab.texts(css(".totals dd")) == ["4", "0", "2", "0"]
@@ -177,14 +178,14 @@ test "a lie that she never told isn't planted, or counted among her changes" {
       "Mrs. Prattle changed 1 detail, and it didn’t get into your statement.",
     ),
   )
-  tab = make_excuses_after(replies)
+  tab = make_excuses(open_case(), after_replies: replies)
   give_answers(tab, choices)
   expect tab.texts(css(".totals dd")).join(" ") == totals
   expect tab.texts(css("hgroup p")) == [summary]
 }
 
 test "a guess can't land on a version that she never told" {
-  tab = make_excuses_after(3)
+  tab = make_excuses(open_case(), after_replies: 3)
   give_answers(tab, her_story, guessed: [4, 6])
   expect tab.has_text(css("hgroup p"), ". 1 guess landed on her version.")
   tab.click("6. Guess")
@@ -192,7 +193,7 @@ test "a guess can't land on a version that she never told" {
 }
 
 test "the replay quotes only what she said, and tells what she skipped from what she never reached" {
-  tab = make_excuses_after(1)
+  tab = make_excuses(open_case(), after_replies: 1)
   give_answers(tab, a_muddle, heard: [3, 6])
   unreached = "Nothing. You made your excuses before she got this far."
   expected = [
@@ -231,7 +232,7 @@ test "the replay quotes only what she said, and tells what she skipped from what
 
 // At matinée 122 she's done after five replies, and leaves out the crocodile, who comes last.
 test "an ending that she left out isn't put down to excuses that came after her last remark" {
-  tab = make_excuses_after(5, case_number: 122)
+  tab = make_excuses(open_case(:matinee, 122), after_replies: 5)
   give_answers(tab, ["Boot", "The Doctor", "Frying pan", "The Clown", "Judy", "Crown"])
   tab.click("6. Right")
   expect tab.texts(css(".hearsay p")) == ["Nothing. She left this moment out."]

@@ -1,12 +1,12 @@
 import test_tabs { BrowserTab, css, wait }
 import ../rules/bill { Bill }
 import ../rules/inquiry { Inquiry }
-import ./visits { start_show }
+import ../testing/steps { open_case, play_to }
 
 with test_tabs
 
 test "the stage acts out the play, and tells a screen reader the same" {
-  tab = start_show()
+  tab = play_to(open_case(), :show)
   wait(15s)
   expect tab.texts(css(".show [role=status]")) == ["The Doctor walloped Mr. Punch with a fish."]
   expect tab.count(css(".busy > *")) == 3
@@ -16,7 +16,7 @@ test "the stage acts out the play, and tells a screen reader the same" {
 }
 
 test "a blackout gives nothing away" {
-  tab = start_show()
+  tab = play_to(open_case(), :show)
   wait(18s)
   expect tab.count(css("[data-puppet], [data-prop]")) == 7
   wait(3s)
@@ -25,7 +25,7 @@ test "a blackout gives nothing away" {
 }
 
 test "nothing is missed during a pause, or while the tab is hidden" {
-  tab = start_show()
+  tab = play_to(open_case(), :show)
   wait(14s)
   expect tab.count(css(".closed")) == 0
   tab.click("Pause")
@@ -42,7 +42,7 @@ test "nothing is missed during a pause, or while the tab is hidden" {
 }
 
 test "starting over stops the show, and opens a different case" {
-  tab = start_show()
+  tab = play_to(open_case(), :show)
   wait(5s)
   tab.click("Start over")
   wait(1m)
@@ -92,9 +92,17 @@ fn expect_whole_show(sightings: [Sighting], bill: Bill, frames_per_beat: Int) {
 
 test "every moment of every show gets its full time, with the curtains open" {
   (bill, frames_per_beat) = each((Bill.matinee, 15), (Bill.evening, 12), (Bill.gala, 9))
-  expect_whole_show(watch(start_show(bill), frame_rate: 5, within: 40s), bill, frames_per_beat)
+  expect_whole_show(
+    watch(play_to(open_case(bill), :show), frame_rate: 5, within: 40s),
+    bill,
+    frames_per_beat,
+  )
 }
 
 test "a machine that can't keep up slows the show down, and skips none of it" {
-  expect_whole_show(watch(start_show(:gala), frame_rate: 1, within: 3m), :gala, frames_per_beat: 7)
+  expect_whole_show(
+    watch(play_to(open_case(:gala), :show), frame_rate: 1, within: 3m),
+    :gala,
+    frames_per_beat: 7,
+  )
 }

@@ -1,5 +1,5 @@
 // Plays cases of every length, and holds what's on the page to what the rules say of them.
-import test_tabs { BoundingBox, css, open_tab, wait }
+import test_tabs { BoundingBox, css, wait }
 import ../art/landmarks { everything, expect_drawn, landmark }
 import ../motion/acting { climax }
 import ../motion/frame { Frame, outcry, with_lights_on }
@@ -13,7 +13,7 @@ import ../rules/retelling { Remark, Twist }
 import ../rules/stage { Stage }
 import ../rules/troupe { Detail, Prop }
 import ../rules/wording { ask, gossip, narrate, whereabouts }
-import ./visits { give_answers, hear_her_out, meet_bystander, meet_constable, start_show }
+import ../testing/steps { give_answers, hear_her_out, open_case, play_to }
 
 with test_tabs
 
@@ -65,7 +65,7 @@ fn wait_beats(bill: Bill, beats: F64) {
 test "each moment draws the puppets, props, box and hat that the rules name, and no others" {
   set_time_limit(120s)
   (bill, case_number) = each(tour)
-  tab = start_show(bill, case_number)
+  tab = play_to(open_case(bill, case_number), :show)
   at_each_climax(bill, case_number, beat => {
     if not beat.is_lit { return expect_drawn(tab, ".show", []) }
     expect_drawn(tab, ".show", sights_of(beat))
@@ -89,15 +89,14 @@ fn sprite_of(detail: Detail) -> Text {
 test "each picture in a line-up is of the thing that's named under it" {
   set_time_limit(120s)
   (bill, case_number) = each(tour)
-  tab = meet_constable(bill, case_number)
+  tab = play_to(open_case(bill, case_number), :interview)
   for question in Inquiry(bill, case_number).questions {
     expect tab.texts(css(".lineup label")) == question.choices.map(it => Text(it.title()))
     for i, choice in question.choices {
       expect_drawn(tab, ".lineup label:nth-child({i + 1})", [choice])
     }
 
-    tab.click(question.truth.title())
-    tab.click("I saw it")
+    give_answers(tab, [question.truth.title()])
   }
 
   expect tab.is_visible("A perfect witness.")
@@ -115,19 +114,17 @@ test "any answer is called planted exactly when it's false and she was seen to s
   (bill, case_number) = each(tour)
   place_in_lineup = each(0..4)
   inquiry = Inquiry(bill, case_number)
-  tab = meet_bystander(bill, case_number)
-  hear_her_out(tab)
+  tab = hear_her_out(open_case(bill, case_number))
   speeches = tab.texts(css(".speech"))
   heard = speeches[1..speeches.size - 1].join(" ")
   expect heard == inquiry.retelling.map(remark => gossip(inquiry.play, remark).text()).join(" ")
 
-  tab.click("Face the constable")
+  play_to(tab, :interview)
   var labels = List<Text>()
   for i, question in inquiry.questions {
     expect tab.texts(css("#question")) == [ask(inquiry.play, question)]
     choice = question.choices[place_in_lineup % question.choices.size]
-    tab.click(choice.title())
-    tab.click(if i % 2 == 0 { "I saw it" } else { "I only heard it" })
+    give_answers(tab, [choice.title()], heard: if i % 2 == 0 { [] } else { [1] })
     labels.push("{i + 1}. {label_for(choice, question, inquiry.play, heard)}")
   }
 
@@ -145,8 +142,10 @@ test "the replay draws the real moment, and beside it the same moment with the w
   set_time_limit(120s)
   (bill, case_number) = each(tour)
   inquiry = Inquiry(bill, case_number)
-  tab = meet_constable(bill, case_number)
-  give_answers(tab, inquiry.questions.map(question => wrong_answer_to(question).title()))
+  tab = give_answers(
+    open_case(bill, case_number),
+    inquiry.questions.map(question => wrong_answer_to(question).title()),
+  )
   for i, question in inquiry.questions {
     tab.click(tab.texts(css("[role=tab]"))[i])
     wait(3s)
@@ -164,8 +163,10 @@ test "the encore lists each prop once, in the place that it has before and after
   set_time_limit(120s)
   (bill, case_number) = each(tour)
   inquiry = Inquiry(bill, case_number)
-  tab = meet_constable(bill, case_number)
-  give_answers(tab, inquiry.questions.map(question => question.truth.title()))
+  tab = give_answers(
+    open_case(bill, case_number),
+    inquiry.questions.map(question => question.truth.title()),
+  )
   props = Prop.all.filter(prop => inquiry.play.beats.any(beat => beat.event.prop() == prop))
   for i, prop in props {
     expect_drawn(tab, ".ledger li:nth-child({i + 1})", [:prop(prop)])
@@ -211,8 +212,10 @@ test "at every stop of the encore's slider, a moving prop is listed where it's d
   set_time_limit(120s)
   (bill, case_number) = each(tour)
   inquiry = Inquiry(bill, case_number)
-  tab = meet_constable(bill, case_number)
-  give_answers(tab, inquiry.questions.map(question => question.truth.title()))
+  tab = give_answers(
+    open_case(bill, case_number),
+    inquiry.questions.map(question => question.truth.title()),
+  )
   for i, beat in inquiry.play.beats {
     move = beat.event.transfer() else continue
     for tenths in 0..10 {
@@ -245,10 +248,9 @@ test "in a real browser, whatever could be asked about is in the window and isn'
   stop = each(0..tour.size)
   (bill, case_number) = tour[stop]
   (width, height) = [(1280, 800), (360, 740), (740, 360), (1024, 600)][stop]
-  tab = open_tab("/?case={case_number}&show={bill.name}")
+  tab = open_case(bill, case_number)
   tab.resize(width, height)
-  tab.set_frame_rate(5)
-  tab.click("Raise the curtain")
+  play_to(tab, :show)
   window = BoundingBox { x: 0.0, y: 0.0, width: F64(width), height: F64(height) }
   at_each_climax(bill, case_number, beat => {
     if not beat.is_lit { return }
