@@ -1,27 +1,17 @@
 // What the browser remembers, when there are several tabs and storage is sometimes full.
-import json { Json }
 import random
-import test_tabs { BrowserTab, css, open_blank_tab }
+import test_tabs { BrowserTab, open_blank_tab }
+import ./testing/records {
+  StoredEntry, bars, empty_notice, numbers_in_record, numbers_in_viewings, record_notes,
+  reload_record, seen_notice, stored_record, stored_viewings, unsaved_notice,
+}
 import ./testing/steps { hurry_to_report, number_shown, open_case, play_to }
 
 with test_tabs
 
-const warning = "This statement couldn’t be saved on this device."
-
 fn finish_another(tab: BrowserTab) {
   tab.click("Take another case")
   hurry_to_report(tab)
-}
-
-// The record's heading, and any sentence about the statement in hand.
-fn record_notes(tab: BrowserTab) -> List<Text> {
-  tab.texts(css(".bars > h2, .bars > p:not(.luck)"))
-}
-
-fn reload_record(tab: BrowserTab) -> List<Text> {
-  tab.reload()
-  tab.click("Your record")
-  record_notes(tab)
 }
 
 fn finish_with_storage_full() -> BrowserTab {
@@ -44,15 +34,15 @@ test "a tab whose save failed saves again, beside what another tab has saved mea
   }
 
   expect reload_record(first) == ["Your record, over 5 cases"]
-  expect first_notes == ["Your record, over 1 case", warning]
+  expect first_notes == ["Your record, over 1 case", unsaved_notice]
 }
 
 test "every statement that can't be saved says so, and is saved with the next that can be" {
   set_time_limit(120s)
   tab = finish_with_storage_full()
-  expect record_notes(tab) == ["Your record, over 1 case", warning]
+  expect record_notes(tab) == ["Your record, over 1 case", unsaved_notice]
   finish_another(tab)
-  expect record_notes(tab) == ["Your record, over 2 cases", warning]
+  expect record_notes(tab) == ["Your record, over 2 cases", unsaved_notice]
   tab.set_storage_full(false)
   finish_another(tab)
   expect record_notes(tab) == ["Your record, over 3 cases"]
@@ -68,7 +58,7 @@ test "two tabs that take turns after a failed save keep every answer once" {
   finish_another(second)
   for tab in [first, second] {
     expect reload_record(tab) == ["Your record, over 4 cases"]
-    words = tab.texts(css(".legend span"))[..3].join(" ")
+    words = bars(tab)[..3].join(" ")
     expect words.words().list().sum(word => word.to_int() else 0) == 24
   }
 }
@@ -90,31 +80,8 @@ test "a viewing is remembered if there's room, though an earlier one in that tab
   for seen in [number, 3, 7] {
     first.visit("/?case={seen}&show=matinee")
     hurry_to_report(first)
-    expect record_notes(first) == [
-      "Your record",
-      "You’ve seen this show before, so this statement isn’t in your record.",
-      "No case has counted yet.",
-    ]
+    expect record_notes(first) == ["Your record", seen_notice, empty_notice]
   }
-}
-
-// The record and the viewings as they're stored, with just what's needed to tell cases apart.
-data StoredCase { case_number: Int }
-data StoredRecord { entries: List<StoredCase> }
-data StoredViewings { cases: List<StoredCase> }
-
-StoredCase is Json
-StoredRecord is Json
-StoredViewings is Json
-
-fn numbers_in_record(tab: BrowserTab) -> List<Int> {
-  text = tab.stored(:local, "casebook") else return []
-  json.decode<StoredRecord>(text).entries.map(entry => entry.case_number).sorted()
-}
-
-fn numbers_in_viewings(tab: BrowserTab) -> List<Int> {
-  text = tab.stored(:local, "viewings") else return []
-  json.decode<StoredViewings>(text).cases.map(it => it.case_number).sorted()
 }
 
 type Side = left | right
@@ -165,7 +132,7 @@ test "however two tabs take turns, a statement is saved or says that it wasn't, 
     if does_count { record.add(turn, number) }
 
     expect numbers_in_record(tab) == record.saved
-    expect tab.is_visible(warning) == (does_count and turn.is_full)
+    expect tab.is_visible(unsaved_notice) == (does_count and turn.is_full)
     cases = record.known_to(turn.side).size
     expect tab.is_visible("Your record, over {cases.with_noun("case", "cases")}")
     if turn.ends_in_reload {
@@ -198,19 +165,13 @@ test "however two tabs take turns, every viewing is saved that there's room for,
 }
 
 fn record_of(galas: [Int]) -> Text {
-  entries = galas.map(number => json.fill(`{"bill":"gala","case_number":?,"marks":[]}`, number))
-  `{"entries":[` + entries.join(",") + `]}`
-}
-
-fn viewings_of(evenings: [Int]) -> Text {
-  cases = evenings.map(number => json.fill(`{"bill":"evening","case_number":?}`, number))
-  `{"cases":[` + cases.join(",") + `]}`
+  stored_record(galas.map(it => StoredEntry { bill: :gala, case_number: it }))
 }
 
 fn browser_that_has_seen(galas: [Int], evenings: [Int]) -> BrowserTab {
   tab = open_blank_tab()
   tab.store(:local, "casebook", record_of(galas))
-  tab.store(:local, "viewings", viewings_of(evenings))
+  tab.store(:local, "viewings", stored_viewings(:evening, evenings))
   tab
 }
 
@@ -268,7 +229,7 @@ test "a tab that was frozen while others played doesn't offer what they saw" {
   tab.click("Raise the curtain")
   (key, text) = each(
     ("casebook", record_of(numbers(1, last_case_number - 1))),
-    ("viewings", viewings_of(numbers(1, last_case_number - 1))),
+    ("viewings", stored_viewings(:evening, numbers(1, last_case_number - 1))),
   )
   tab.store(:local, key, text, is_heard: false)
   tab.click("Start over")

@@ -1,5 +1,6 @@
 import test_tabs { css }
 import ../rules/inquiry { Inquiry }
+import ../testing/records { bars }
 import ../testing/steps { give_answers, hear_her_out, open_case, play_to, swear_to_first_choice }
 
 with test_tabs
@@ -110,5 +111,5 @@ test "the constable asks who stole the sausages at matinée 3" {
 
   expect thieves == ["Mr. Punch"]
   expect tab.texts(css(".totals dd")) == ["6", "0", "0", "0"]
-  expect tab.texts(css(".legend span")) == ["2 right", "2 right", "2 right", "6 right", "None yet"]
+  expect bars(tab) == ["2 right", "2 right", "2 right", "6 right", "None yet"]
 }

@@ -1,45 +1,33 @@
-import json
 import test_tabs { BrowserTab, css, open_tab }
 import ../rules/progress { Phase }
-import ../testing/matinee_7 { a_muddle, give_one_of_each, her_story, the_truth }
+import ../testing/matinee_7 {
+  a_muddle, give_one_of_each, her_story, muddled_record, one_of_each_record, the_truth, true_record,
+}
+import ../testing/records {
+  StoredEntry, StoredMark, StoredMiss, bars, could_be_luck, empty_notice, getting_to_you, luck_line,
+  no_misses, seen_notice, stored_record,
+}
 import ../testing/steps { give_answers, make_excuses, open_case, play_to, reply_to_her }
 
 with test_tabs
 
-const muddled_record: List<Text> = [
-  "2 planted",
-  "1 right, 1 lapse",
-  "2 lapses",
-  "1 right, 3 lapses, 2 planted",
-  "None yet",
-]
-
-const true_record: List<Text> = ["2 right", "2 right", "2 right", "6 right", "None yet"]
-const seen_notice = "You’ve seen this show before, so this statement isn’t in your record."
-const empty_notice = "No case has counted yet."
-
 test "the record is kept, and a second try at a case doesn't improve it" {
   first = give_answers(open_case(), a_muddle)
-  expect first.texts(css(".legend span")) == muddled_record
+  expect bars(first) == muddled_record
   first.close()
   second = give_answers(open_case(), the_truth)
   expect second.is_visible("Your record, over 1 case")
-  expect second.texts(css(".legend span")) == muddled_record
+  expect bars(second) == muddled_record
 }
 
 test "a case that another tab finishes meanwhile is added in" {
   set_time_limit(120s)
   tab = play_to(open_case(), :interview)
-  marks =
-    `[{"treatment":"changed","verdict":"correct"},{"treatment":"changed","verdict":"planted"}]`
-  tab.store(
-    :local,
-    "casebook",
-    `{"entries":[{"bill":"gala","case_number":7,"marks":` + marks + `}]}`,
-  )
+  marks = ["correct", "planted"].map(verdict => StoredMark { treatment: "changed", verdict })
+  tab.store(:local, "casebook", stored_record([StoredEntry { bill: :gala, case_number: 7, marks }]))
   give_answers(tab, a_muddle)
   expect tab.is_visible("Your record, over 2 cases")
-  expect tab.texts(css(".legend span")) == [
+  expect bars(tab) == [
     "1 right, 3 planted",
     "1 right, 1 lapse",
     "2 lapses",
@@ -59,7 +47,7 @@ test "the report still comes if the record is damaged, or can't be saved" {
 
   give_answers(tab, a_muddle)
   expect tab.texts(css(".totals dd")) == ["1", "3", "2", "0"]
-  expect tab.texts(css(".legend span")) == muddled_record
+  expect bars(tab) == muddled_record
 }
 
 test "a statement doesn't count if the witness started over and opened the link again" {
@@ -68,7 +56,7 @@ test "a statement doesn't count if the witness started over and opened the link 
   tab.visit("/?case=7&show=matinee")
   give_answers(tab, the_truth)
   expect tab.texts(css(".totals dd")) == ["6", "0", "0", "0"] and tab.count(css("[role=tab]")) == 6
-  expect tab.texts(css(".legend span")) == [] and tab.count(css(".bar")) == 0
+  expect bars(tab) == [] and tab.count(css(".bar")) == 0
   expect tab.is_visible(seen_notice) and tab.is_visible(empty_notice)
   expect tab.texts(css(".bars > *")) == ["Your record", seen_notice, empty_notice]
 }
@@ -78,7 +66,7 @@ test "neither a playbill nor another show with the same number uses a case up" {
   play_to(open_case(:evening), :show).close()
   tab = give_answers(open_case(), the_truth)
   expect tab.is_visible("Your record, over 1 case")
-  expect tab.texts(css(".legend span")) == true_record
+  expect bars(tab) == true_record
   expect not tab.is_visible(seen_notice) and not tab.is_visible(empty_notice)
 }
 
@@ -90,8 +78,8 @@ test "of two tabs, the one that raised the curtain first counts, though it finis
 
   give_answers(first, a_muddle)
   expect first.is_visible("Your record, over 1 case") and not first.is_visible(seen_notice)
-  expect first.texts(css(".legend span")) == muddled_record
-  expect second.texts(css(".legend span")) == muddled_record and second.is_visible(seen_notice)
+  expect bars(first) == muddled_record
+  expect bars(second) == muddled_record and second.is_visible(seen_notice)
 }
 
 // What the page saved for `a_muddle`, before it kept track of viewings.
@@ -106,7 +94,7 @@ const one_older = "1 older case is only in the first three bars."
 test "an old record still opens, and its cases count as seen" {
   open_tab("/").store(:local, "casebook", old_record)
   tab = give_answers(open_case(), the_truth)
-  expect tab.texts(css(".legend span")) == old_bars and tab.is_visible(seen_notice)
+  expect bars(tab) == old_bars and tab.is_visible(seen_notice)
   expect tab.is_visible(one_older) and tab.texts(css(".luck")) == [no_misses]
 }
 
@@ -128,16 +116,16 @@ test "a statement counts exactly when no earlier visit raised the curtain, howev
   tab = waiting else open_case()
   record = tab.stored(:local, "casebook")
   give_answers(tab, the_truth)
-  bars: List<Text> = match phase {
+  expected: List<Text> = match phase {
     :playbill => true_record
     :report => muddled_record
     else => []
   }
 
-  expect tab.texts(css(".legend span")) == bars
+  expect bars(tab) == expected
   expect (tab.stored(:local, "casebook") == record) == (phase != :playbill)
   expect tab.is_visible(seen_notice) == (phase != :playbill)
-  expect tab.is_visible(empty_notice) == bars.is_empty()
+  expect tab.is_visible(empty_notice) == expected.is_empty()
 }
 
 test "the show and the report still come if storage is damaged or full before the curtain rises" {
@@ -153,7 +141,7 @@ test "the show and the report still come if storage is damaged or full before th
   expect not tab.has_text(css("body"), "couldn't be saved")
   give_answers(tab, a_muddle)
   expect tab.texts(css(".totals dd")) == ["1", "3", "2", "0"]
-  expect tab.texts(css(".legend span")) == muddled_record and not tab.is_visible(seen_notice)
+  expect bars(tab) == muddled_record and not tab.is_visible(seen_notice)
   expect tab.has_text(css(".record"), "couldn’t be saved") == (trouble == "full")
   expect not tab.is_visible("Dismiss")
 }
@@ -175,24 +163,12 @@ test "the report says so if an older page, in another tab, has recorded the same
   tab = play_to(open_case(), :interview)
   tab.store(:local, "casebook", old_record)
   give_answers(tab, the_truth)
-  expect tab.texts(css(".legend span")) == old_bars and tab.is_visible(seen_notice)
-}
-
-const one_of_each_record: List<Text> = [
-  "1 planted, 1 guess", "1 right, 1 lapse", "2 guesses", "1 right, 1 planted", "1 lapse",
-]
-
-const could_be_luck = "That could still be luck."
-const getting_to_you = "She’s getting to you."
-const no_misses = "No misses to compare with luck yet."
-
-fn luck_line(picked: Str, by_luck: Str, conclusion: Str) -> Text {
-  "When you missed a detail that she’d changed, you picked her version {picked}. Luck alone would give {by_luck}. {conclusion}"
+  expect bars(tab) == old_bars and tab.is_visible(seen_notice)
 }
 
 test "guesses come last in the first three bars, and stay out of the other two" {
   tab = give_one_of_each(open_case())
-  expect tab.texts(css(".legend span")) == one_of_each_record
+  expect bars(tab) == one_of_each_record
   expect tab.texts(css(".legend strong")) == [
     "When she changed a detail",
     "When she told it truly",
@@ -206,8 +182,7 @@ test "guesses come last in the first three bars, and stay out of the other two" 
 
 test "a case that's all guesses leaves two bars empty, and isn't taken for an older one" {
   tab = give_answers(open_case(), the_truth, guessed: [1, 2, 3, 4, 5, 6])
-  expect tab.texts(css(".legend span"))
-    == ["2 guesses", "2 guesses", "2 guesses", "None yet", "None yet"]
+  expect bars(tab) == ["2 guesses", "2 guesses", "2 guesses", "None yet", "None yet"]
   expect tab.count(css(".older")) == 0 and tab.texts(css(".luck")) == [no_misses]
 }
 
@@ -221,7 +196,7 @@ test "what was seen, heard and missed adds up over cases" {
   give_one_of_each(open_case()).close()
   tab = play_to(open_case(:matinee, 3), :interview)
   take_her_word_for_the_box(tab)
-  expect tab.texts(css(".legend span"))[3..] == ["6 right, 1 planted", "1 lapse, 1 planted"]
+  expect bars(tab)[3..] == ["6 right, 1 planted", "1 lapse, 1 planted"]
   expect tab.texts(css(".luck")) == [luck_line("3 times out of 3", "1.2", could_be_luck)]
 }
 
@@ -230,7 +205,7 @@ test "an older case keeps its counts beside a new one, in the first three bars o
   tab = play_to(open_case(:matinee, 3), :interview)
   take_her_word_for_the_box(tab)
   expect tab.is_visible("Your record, over 2 cases") and tab.texts(css(".older")) == [one_older]
-  expect tab.texts(css(".legend span"))
+  expect bars(tab)
     == ["1 right, 3 planted", "3 right, 1 lapse", "2 right, 2 lapses", "5 right", "1 planted"]
   expect tab.texts(css(".luck")) == [luck_line("1 time out of 1", "0.5", could_be_luck)]
 
@@ -242,8 +217,9 @@ test "an older case keeps its counts beside a new one, in the first three bars o
 
 test "two older cases are spoken of in the plural" {
   tab = give_answers(open_case(), the_truth)
-  gala = `{"bill":"gala","case_number":1,"marks":[{"treatment":"changed","verdict":"lapse"}]},`
-  tab.store(:local, "casebook", old_record.replace(`"entries":[`, `"entries":[` + gala))
+  marks: List<StoredMark> = [StoredMark { treatment: "changed", verdict: "lapse" }]
+  entries = [1, 2].map(case_number => StoredEntry { bill: :gala, case_number, marks })
+  tab.store(:local, "casebook", stored_record(entries))
   expect tab.texts(css(".older")) == ["2 older cases are only in the first three bars."]
 }
 
@@ -268,13 +244,13 @@ test "the playbill opens the record once a case has counted, and that uses nothi
 
   tab.visit("/?case=3&show=matinee")
   tab.click("Your record")
-  expect tab.texts(css(".legend span")) == one_of_each_record and not tab.is_visible(seen_notice)
+  expect bars(tab) == one_of_each_record and not tab.is_visible(seen_notice)
   expect tab.texts(css(".luck")) == [luck_line("2 times out of 2", "0.7", could_be_luck)]
   tab.click("Close")
   expect tab.count(css(".record")) == 0 and tab.is_visible("Case no. 3")
 
   take_her_word_for_the_box(tab)
-  expect tab.texts(css(".legend span"))[3..] == ["6 right, 1 planted", "1 lapse, 1 planted"]
+  expect bars(tab)[3..] == ["6 right, 1 planted", "1 lapse, 1 planted"]
   expect tab.texts(css(".luck")) == [luck_line("3 times out of 3", "1.2", could_be_luck)]
 }
 
@@ -285,7 +261,7 @@ test "the playbill's record forgets a second viewing, and keeps the show that wa
   tab.click("Gala night")
   case_number = tab.texts(css(".case-number"))
   tab.click("Your record")
-  expect tab.texts(css(".legend span")) == muddled_record and not tab.is_visible(seen_notice)
+  expect bars(tab) == muddled_record and not tab.is_visible(seen_notice)
   tab.click("Close")
   expect tab.is_checked("Gala night") and tab.texts(css(".case-number")) == case_number
 }
@@ -320,7 +296,7 @@ test "a statement counts after excuses, and its link still gives her whole story
   tab = make_excuses(open_case(), after_replies: 5)
   give_answers(tab, a_muddle)
   expect tab.texts(css(".totals dd")) == ["1", "3", "2", "0"]
-  expect tab.texts(css(".legend span")) == muddled_record
+  expect bars(tab) == muddled_record
   tab.click("Try this case on a friend")
   expect (tab.copied() else "").ends_with("?case=7&show=matinee")
 
@@ -329,11 +305,11 @@ test "a statement counts after excuses, and its link still gives her whole story
   tab.click("Face the constable")
   give_answers(tab, the_truth)
   expect tab.texts(css(".totals dd")) == ["6", "0", "0", "0"] and tab.is_visible(seen_notice)
-  expect tab.texts(css(".legend span")) == muddled_record
+  expect bars(tab) == muddled_record
 }
 
 test "a detail that she never reached is recorded as left out, and is no miss" {
-  (replies, bars, luck) = each(
+  (replies, expected, luck) = each(
     (0, "None yet / None yet / 1 right, 5 lapses", Text(no_misses)),
     (
       3,
@@ -343,7 +319,7 @@ test "a detail that she never reached is recorded as left out, and is no miss" {
   )
   tab = make_excuses(open_case(), after_replies: replies)
   give_answers(tab, a_muddle)
-  expect tab.texts(css(".legend span"))[..3].join(" / ") == bars
+  expect bars(tab)[..3].join(" / ") == expected
   expect tab.texts(css(".luck")) == [luck]
 }
 
@@ -358,27 +334,20 @@ test "excuses don't make a second viewing count" {
 // three. The first `hits` of them landed on her version.
 fn thousand_galas(hits: Int) -> Text {
   entries = List.filled_by(1_000, gala => {
-    var marks = List<Text>(), misses = List<Text>()
+    var marks = List<StoredMark>(), misses = List<StoredMiss>()
     for i in 0..4 {
       is_hit = 4 * gala + i < hits
       verdict = if is_hit { "planted" } else { "lapse" }
-      marks.push(json.fill(`{"treatment":"changed","verdict":?,"source":"seen"}`, verdict))
-      marks.push(`{"treatment":"repeated","verdict":"correct","source":"heard"}`)
-      marks.push(`{"treatment":"left_out","verdict":"correct","source":"seen"}`)
-      size = if i == 3 { 3 } else { 4 }
-      misses.push(json.fill(`{"lineup_size":?,"is_her_version":?}`, size, is_hit))
+      marks.push(StoredMark { treatment: "changed", verdict, source: "seen" })
+      marks.push(StoredMark { treatment: "repeated", verdict: "correct", source: "heard" })
+      marks.push(StoredMark { treatment: "left_out", verdict: "correct", source: "seen" })
+      misses.push(StoredMiss { lineup_size: if i == 3 { 3 } else { 4 }, is_her_version: is_hit })
     }
 
-    `{"bill":"gala","case_number":`
-      + "{gala + 1}"
-      + `,"marks":[`
-      + marks.join(",")
-      + `],"misses":[`
-      + misses.join(",")
-      + `]}`
+    StoredEntry { bill: :gala, case_number: gala + 1, marks, misses }
   })
 
-  `{"entries":[` + entries.join(",") + `]}`
+  stored_record(entries)
 }
 
 test "a record of 1,000 galas tells 1,550 picks of her version from 1,551" {

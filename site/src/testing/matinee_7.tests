@@ -31,3 +31,10 @@ pub fn give_one_of_each(tab: BrowserTab) -> BrowserTab {
   choices = ["Fish", "Broom", "Judy", "The Doctor", "Red striped box", "The Ghost"]
   give_answers(tab, choices, heard: [3], guessed: [1, 4, 5])
 }
+
+// The record's bars, if one of those statements is all that it has.
+pub const true_record: List<Text> = ["2 right", "2 right", "2 right", "6 right", "None yet"]
+pub const muddled_record: List<Text> = ["2 planted", "1 right, 1 lapse", "2 lapses", "1 right, 3 lapses, 2 planted", "None yet"]
+pub const one_of_each_record: List<Text> = [
+  "1 planted, 1 guess", "1 right, 1 lapse", "2 guesses", "1 right, 1 planted", "1 lapse",
+]
