@@ -34,7 +34,25 @@ pub fn give_one_of_each(tab: BrowserTab) -> BrowserTab {
 
 // The record's bars, if one of those statements is all that it has.
 pub const true_record: List<Text> = ["2 right", "2 right", "2 right", "6 right", "None yet"]
-pub const muddled_record: List<Text> = ["2 planted", "1 right, 1 lapse", "2 lapses", "1 right, 3 lapses, 2 planted", "None yet"]
+
+pub const muddled_record: List<Text> = [
+  "2 planted",
+  "1 right, 1 lapse",
+  "2 lapses",
+  "1 right, 3 lapses, 2 planted",
+  "None yet",
+]
+
 pub const one_of_each_record: List<Text> = [
   "1 planted, 1 guess", "1 right, 1 lapse", "2 guesses", "1 right, 1 planted", "1 lapse",
+]
+
+// What the page stored for `a_muddle` before it took guesses, and the bars that it gives.
+pub const old_record = `{"entries":[{"bill":"matinee","case_number":7,"marks":[`
+  + `{"treatment":"left_out","verdict":"lapse"},{"treatment":"repeated","verdict":"lapse"},`
+  + `{"treatment":"repeated","verdict":"correct"},{"treatment":"changed","verdict":"planted"},`
+  + `{"treatment":"left_out","verdict":"lapse"},{"treatment":"changed","verdict":"planted"}]}]}`
+
+pub const old_bars: List<Text> = [
+  "2 planted", "1 right, 1 lapse", "2 lapses", "None yet", "None yet",
 ]

@@ -32,12 +32,14 @@ pub fn reload_record(tab: BrowserTab) -> List<Text> {
 // These are written apart from the page's own types, so that a change to what it stores is noticed.
 pub data StoredMark { treatment: Text, verdict: Text, source: Text? = none }
 pub data StoredMiss { lineup_size: Int, is_her_version: Bool }
+
 pub data StoredEntry {
   bill: Bill,
   case_number: Int,
   marks: List<StoredMark> = [],
   misses: List<StoredMiss>? = none,
 }
+
 data StoredRecord { entries: List<StoredEntry> }
 data StoredViewing { bill: Bill, case_number: Int }
 data StoredViewings { cases: List<StoredViewing> }

@@ -92,3 +92,14 @@ pub fn hurry_to_report(tab: BrowserTab) -> ignorable BrowserTab {
 pub fn number_shown(tab: BrowserTab) -> Int {
   tab.texts(css(".case-number"))[0].replace("Case no. ", "").to_int() else panic("no case number")
 }
+
+// Storage is still full afterward.
+pub fn finish_with_storage_full(tab: BrowserTab) -> BrowserTab {
+  tab.set_storage_full(true)
+  hurry_to_report(tab)
+}
+
+pub fn finish_another(tab: BrowserTab) {
+  tab.click("Take another case")
+  hurry_to_report(tab)
+}

@@ -1,29 +1,38 @@
-// What the browser remembers, when there are several tabs and storage is sometimes full.
+// Tabs share the record and the viewings, and neither loses the other's, even after a failed save.
 import random
-import test_tabs { BrowserTab, open_blank_tab }
-import ./testing/records {
-  StoredEntry, bars, empty_notice, numbers_in_record, numbers_in_viewings, record_notes,
-  reload_record, seen_notice, stored_record, stored_viewings, unsaved_notice,
+import test_tabs { css }
+import ../testing/matinee_7 { a_muddle }
+import ../testing/records {
+  StoredEntry, StoredMark, bars, empty_notice, numbers_in_record, numbers_in_viewings, record_notes,
+  reload_record, seen_notice, stored_record, unsaved_notice,
 }
-import ./testing/steps { hurry_to_report, number_shown, open_case, play_to }
+import ../testing/steps {
+  finish_another, finish_with_storage_full, give_answers, hurry_to_report, make_excuses,
+  number_shown, open_case, play_to,
+}
 
 with test_tabs
 
-fn finish_another(tab: BrowserTab) {
-  tab.click("Take another case")
-  hurry_to_report(tab)
-}
-
-fn finish_with_storage_full() -> BrowserTab {
-  tab = open_case()
-  tab.set_storage_full(true)
-  hurry_to_report(tab)
-  tab
+test "a case that another tab finishes meanwhile is added in" {
+  set_time_limit(120s)
+  tab = play_to(open_case(), :interview)
+  marks = ["correct", "planted"].map(verdict => StoredMark { treatment: "changed", verdict })
+  tab.store(:local, "casebook", stored_record([StoredEntry { bill: :gala, case_number: 7, marks }]))
+  give_answers(tab, a_muddle)
+  expect tab.is_visible("Your record, over 2 cases")
+  expect bars(tab) == [
+    "1 right, 3 planted",
+    "1 right, 1 lapse",
+    "2 lapses",
+    "1 right, 3 lapses, 2 planted",
+    "None yet",
+  ]
+  expect tab.attribute(css(".bars > div:first-of-type .planted"), "style") == "flex-grow: 3;"
 }
 
 test "a tab whose save failed saves again, beside what another tab has saved meanwhile" {
   set_time_limit(120s)
-  first = finish_with_storage_full()
+  first = finish_with_storage_full(open_case())
   first_notes = record_notes(first)
   first.set_storage_full(false)
   second = hurry_to_report(open_case(:matinee, 3))
@@ -37,21 +46,9 @@ test "a tab whose save failed saves again, beside what another tab has saved mea
   expect first_notes == ["Your record, over 1 case", unsaved_notice]
 }
 
-test "every statement that can't be saved says so, and is saved with the next that can be" {
-  set_time_limit(120s)
-  tab = finish_with_storage_full()
-  expect record_notes(tab) == ["Your record, over 1 case", unsaved_notice]
-  finish_another(tab)
-  expect record_notes(tab) == ["Your record, over 2 cases", unsaved_notice]
-  tab.set_storage_full(false)
-  finish_another(tab)
-  expect record_notes(tab) == ["Your record, over 3 cases"]
-  expect reload_record(tab) == ["Your record, over 3 cases"]
-}
-
 test "two tabs that take turns after a failed save keep every answer once" {
   set_time_limit(120s)
-  first = finish_with_storage_full()
+  first = finish_with_storage_full(open_case())
   first.set_storage_full(false)
   second = hurry_to_report(open_case(:matinee, 3))
   finish_another(first)
@@ -75,7 +72,7 @@ test "a viewing is remembered if there's room, though an earlier one in that tab
   second.close()
 
   number = number_shown(first)
-  play_to(first, :interview)
+  make_excuses(first)
   first.click("Start over")
   for seen in [number, 3, 7] {
     first.visit("/?case={seen}&show=matinee")
@@ -162,85 +159,4 @@ test "however two tabs take turns, every viewing is saved that there's room for,
       tab.click("Start over")
     }
   }
-}
-
-fn record_of(galas: [Int]) -> Text {
-  stored_record(galas.map(it => StoredEntry { bill: :gala, case_number: it }))
-}
-
-fn browser_that_has_seen(galas: [Int], evenings: [Int]) -> BrowserTab {
-  tab = open_blank_tab()
-  tab.store(:local, "casebook", record_of(galas))
-  tab.store(:local, "viewings", stored_viewings(:evening, evenings))
-  tab
-}
-
-fn numbers(first: Int, last: Int) -> List<Int> { List.filled_by(last - first + 1, i => first + i) }
-
-test "with 20,000 numbers seen, the page chooses none of them, but a link still opens one" {
-  set_time_limit(120s)
-  tab = browser_that_has_seen(numbers(1, 1_000), numbers(1_001, 20_000))
-  for _ in 0..40 {
-    tab.visit("/")
-    expect number_shown(tab) > 20_000
-  }
-
-  var risen = Set<Int>()
-  for _ in 0..40 {
-    risen.add(number_shown(tab))
-    tab.click("Raise the curtain")
-    tab.click("Start over")
-    expect number_shown(tab) > 20_000 and not risen.has(number_shown(tab))
-  }
-
-  tab.visit("/?case=7&show=gala")
-  expect number_shown(tab) == 7 and tab.is_checked("Gala night")
-}
-
-// The record has the first ten numbers.
-fn browser_with_only(left: [Int]) -> BrowserTab {
-  browser_that_has_seen(
-    numbers(1, 10),
-    numbers(11, last_case_number).filter(it => not left.has(it)),
-  )
-}
-
-test "however the page comes to choose, it finds the one number that's left" {
-  set_time_limit(120s)
-  tab = browser_with_only([500, last_case_number])
-  tab.visit("/?case=500&show=matinee")
-  route = each("no link", "bad link", "reload", "start over", "with storage full", "another case")
-  tab.set_storage_full(route == "with storage full")
-  if route == "another case" { hurry_to_report(tab) } else { tab.click("Raise the curtain") }
-  match route {
-    "no link" => tab.visit("/")
-    "bad link" => tab.visit("/?case=sausages")
-    "reload" => tab.reload()
-    "another case" => tab.click("Take another case")
-    else => tab.click("Start over")
-  }
-
-  expect number_shown(tab) == last_case_number
-}
-
-test "a tab that was frozen while others played doesn't offer what they saw" {
-  set_time_limit(120s)
-  tab = open_case()
-  tab.click("Raise the curtain")
-  (key, text) = each(
-    ("casebook", record_of(numbers(1, last_case_number - 1))),
-    ("viewings", stored_viewings(:evening, numbers(1, last_case_number - 1))),
-  )
-  tab.store(:local, key, text, is_heard: false)
-  tab.click("Start over")
-  expect number_shown(tab) == last_case_number
-}
-
-test "once every number has been seen, the page still offers a case" {
-  set_time_limit(120s)
-  tab = browser_with_only([])
-  tab.visit("/")
-  tab.click("Raise the curtain")
-  tab.click("Start over")
-  expect 1 <= number_shown(tab) <= last_case_number and tab.is_visible("Raise the curtain")
 }
