@@ -22,6 +22,25 @@ fn listen_to_her() -> BrowserTab {
   reply_to_her(tab)
 }
 
+test "sound is off until it's asked for, and then stays on" {
+  tab = open_tab("/")
+  expect tab.attribute("Sound", "aria-pressed") == "false"
+  tab.click("Sound")
+  tab.reload()
+  expect tab.attribute("Sound", "aria-pressed") == "true"
+}
+
+test "a notice says so if the choice of sound can't be saved" {
+  tab = open_tab("/")
+  tab.set_storage_full(true)
+  tab.click("Sound")
+  expect tab.attribute("Sound", "aria-pressed") == "true"
+  expect tab.has_text(css("body"), "couldn't be saved")
+
+  // In the house, the notice's button would be painted purple behind its dark text.
+  expect tab.is_visible("Dismiss") and not tab.has_text(css(".house"), "Dismiss")
+}
+
 test "she reads each speech aloud, and stops when the witness moves on" {
   set_time_limit(120s)
   tab = listen_to_her()

@@ -2,9 +2,7 @@
 import test_tabs { css }
 import ../testing/matinee_7 { a_muddle, muddled_record }
 import ../testing/records { bars, record_notes, reload_record, seen_notice, unsaved_notice }
-import ../testing/steps {
-  finish_another, finish_with_storage_full, give_answers, open_case, play_to,
-}
+import ../testing/steps { finish_another, finish_with_storage_full, give_answers, open_case, play_to }
 
 with test_tabs
 

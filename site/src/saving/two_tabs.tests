@@ -2,14 +2,8 @@
 import random
 import test_tabs { css }
 import ../testing/matinee_7 { a_muddle }
-import ../testing/records {
-  StoredEntry, StoredMark, bars, empty_notice, numbers_in_record, numbers_in_viewings, record_notes,
-  reload_record, seen_notice, stored_record, unsaved_notice,
-}
-import ../testing/steps {
-  finish_another, finish_with_storage_full, give_answers, hurry_to_report, make_excuses,
-  number_shown, open_case, play_to,
-}
+import ../testing/records { StoredEntry, StoredMark, bars, empty_notice, numbers_in_record, numbers_in_viewings, record_notes, reload_record, seen_notice, stored_record, unsaved_notice }
+import ../testing/steps { finish_another, finish_with_storage_full, give_answers, hurry_to_report, make_excuses, number_shown, open_case, play_to }
 
 with test_tabs
 

@@ -113,3 +113,18 @@ test "the constable asks who stole the sausages at matinée 3" {
   expect tab.texts(css(".totals dd")) == ["6", "0", "0", "0"]
   expect bars(tab) == ["2 right", "2 right", "2 right", "6 right", "None yet"]
 }
+
+test "guessing works by keyboard, and fits a phone" {
+  set_time_limit(120s)
+  tab = play_to(open_case(), :interview)
+  tab.resize(390, 800)
+  for _ in 0..6 {
+    for key in ["tab", "space", "tab", "tab", "tab"] { tab.press(key) }
+    expect tab.is_focused("I’m guessing")
+      and not tab.overflows_horizontally(css("html, .sources button"))
+    tab.press("enter")
+  }
+
+  expect tab.texts(css(".totals dd")) == ["0", "0", "0", "6"]
+  expect not tab.overflows_horizontally(css("html, .totals div"))
+}
