@@ -1,5 +1,5 @@
 #!/usr/bin/env python3
-"""Plays the built site in real tabs, with real storage and a stand-in for the browser's speech."""
+"""Plays the built site in real tabs, with real storage, and stand-ins for speech and copying."""
 import json
 import sys
 
@@ -10,6 +10,11 @@ from chromium import Tab, open_browser
 VOICE = """
   speechSynthesis.speak = () => { sessionStorage.voice = "speaking" };
   speechSynthesis.cancel = () => { sessionStorage.voice = "silent" };
+"""
+
+NO_COPYING = """
+  navigator.clipboard.writeText = () => Promise.reject(new DOMException("", "NotAllowedError"));
+  document.execCommand = () => false;
 """
 
 
@@ -62,14 +67,18 @@ def fill_storage(tab, room=0):
     tab.run(f"void (localStorage.filler = localStorage.filler.slice({room}))")
 
 
-def finish(tab):
-    """Plays from the playbill, and returns the case's number and whether its report has a warning."""
+def hurry_to_report(tab):
     tab.press("Raise the curtain")
     tab.wait_for(".conversation")
     tab.press("Make your excuses")
     while tab.texts(".lineup"):
         tab.click(".lineup input")
         tab.press("I saw it")
+
+
+def finish(tab):
+    """Plays from the playbill, and returns the case's number and whether its report has a warning."""
+    hurry_to_report(tab)
     result = number_shown(tab), "couldn’t be saved" in tab.texts(".record")[0]
     tab.press("Take another case")
     return result
@@ -116,12 +125,25 @@ def the_last_two_numbers_are_found_and_then_any_will_do(browser):
     assert 1 <= number_shown(tab) <= 99_999
 
 
+def the_link_is_shown_if_the_browser_refuses_to_copy_it(browser):
+    tab = Tab(browser, NO_COPYING)
+    tab.visit("?case=7&show=matinee")
+    hurry_to_report(tab)
+    tab.press("Try this case on a friend")
+    tab.wait_for(".next input")
+    assert tab.texts(".next label") == ["Copy this link, and send it to them"]
+    link = tab.run("document.querySelector('.next input').value")
+    assert link == browser.address + "?case=7&show=matinee"
+    assert "Link copied" not in tab.run("document.body.textContent")
+
+
 for check in [
     a_case_that_fits_is_saved_though_those_before_it_do_not,
     the_last_two_numbers_are_found_and_then_any_will_do,
     she_stops_when_another_tab_turns_the_sound_off,
     she_stops_at_a_reload,
     she_stops_when_the_tab_goes_elsewhere,
+    the_link_is_shown_if_the_browser_refuses_to_copy_it,
 ]:
     with open_browser() as browser:
         check(browser)

@@ -1,13 +1,28 @@
 // Which case a link opens, and what becomes of it at a reload or on starting over.
 import test_tabs { css, open_tab }
 import ./rules/progress { Phase }
-import ./testing/steps { open_case, play_to }
+import ./testing/steps { number_shown, open_case, play_to }
 
 with test_tabs
 
 test "a link chooses the case and the show" {
   tab = open_tab("/?case=7&show=gala")
   expect tab.is_visible("Case no. 7") and tab.is_checked("Gala night")
+}
+
+test "a link with no show, or an unknown one, opens a matinée, and the numbers end at 99,999" {
+  (link, number, show) = each(
+    ("?case=99999&show=evening", 99_999, "Evening"),
+    ("?case=1", 1, "Matinée"),
+    ("?case=7&show=brunch", 7, "Matinée"),
+  )
+  tab = open_tab("/{link}")
+  expect number_shown(tab) == number and tab.is_checked(show)
+}
+
+test "a link to case 0 keeps its show, and gets another number" {
+  tab = open_tab("/?case=0&show=gala")
+  expect 1 <= number_shown(tab) <= 99_999 and tab.is_checked("Gala night")
 }
 
 test "a damaged link gives an ordinary case" {

@@ -58,3 +58,21 @@ test "an old link that asked about the theft keeps its questions and her story" 
 
   expect Int(crc32(0, testimony)) == checksum
 }
+
+// These are what the page gave when it was tidied, wrong props and all. In each show, cases 1 to
+// 200 have a few where excuses change a line-up.
+test "a link keeps its line-ups, wherever her story is cut short" {
+  (bill, checksum) =
+    each((Bill.matinee, 8439916), (Bill.evening, 3318285431), (Bill.gala, 2894208794))
+  var lineups = ""
+  for case_number in 1..=200 {
+    whole = Inquiry(bill, case_number)
+    for remark_count in 0..=whole.retelling.size {
+      for asked in whole.cut_short(remark_count).questions {
+        lineups.add(asked.choices.map(choice => choice.title()).join(" "))
+      }
+    }
+  }
+
+  expect Int(crc32(0, lineups)) == checksum
+}

@@ -1,8 +1,13 @@
 // What a tab shows and keeps when storage is full or damaged.
 import test_tabs { css }
 import ../testing/matinee_7 { a_muddle, muddled_record }
-import ../testing/records { bars, record_notes, reload_record, seen_notice, unsaved_notice }
-import ../testing/steps { finish_another, finish_with_storage_full, give_answers, open_case, play_to }
+import ../testing/records {
+  bars, numbers_in_record, record_notes, reload_record, seen_notice, unsaved_notice,
+}
+import ../testing/steps {
+  finish_another, finish_with_storage_full, give_answers, hurry_to_report, number_shown, open_case,
+  play_to,
+}
 
 with test_tabs
 
@@ -47,4 +52,31 @@ test "every statement that can't be saved says so, and is saved with the next th
   finish_another(tab)
   expect record_notes(tab) == ["Your record, over 3 cases"]
   expect reload_record(tab) == ["Your record, over 3 cases"]
+}
+
+test "a statement that's waiting is in that tab's record until a reload, and can then count again" {
+  set_time_limit(120s)
+  tab = finish_with_storage_full(open_case())
+  tab.click("Take another case")
+  tab.click("Your record")
+  expect record_notes(tab) == ["Your record, over 1 case"]
+  tab.click("Close")
+  tab.set_storage_full(false)
+  tab.reload()
+  expect tab.is_visible("Raise the curtain") and not tab.is_visible("Your record")
+
+  tab.visit("/?case=7&show=matinee")
+  expect record_notes(hurry_to_report(tab)) == ["Your record, over 1 case"]
+}
+
+test "a second viewing's statement doesn't save those that are waiting" {
+  set_time_limit(120s)
+  tab = finish_with_storage_full(open_case())
+  tab.set_storage_full(false)
+  tab.click("Take another case")
+  play_to(open_case(:matinee, number_shown(tab)), :show).close()
+  expect record_notes(hurry_to_report(tab)) == ["Your record, over 1 case", seen_notice]
+  expect numbers_in_record(tab) == []
+  finish_another(tab)
+  expect numbers_in_record(tab).has(7)
 }

@@ -2,7 +2,9 @@
 import test_tabs { css, open_tab }
 import ../testing/matinee_3 { take_her_word_for_the_box }
 import ../testing/matinee_7 { old_bars, old_record, the_truth }
-import ../testing/records { StoredEntry, StoredMark, bars, could_be_luck, luck_line, no_misses, seen_notice, stored_record }
+import ../testing/records {
+  StoredEntry, StoredMark, bars, could_be_luck, luck_line, no_misses, seen_notice, stored_record,
+}
 import ../testing/steps { give_answers, open_case }
 
 with test_tabs

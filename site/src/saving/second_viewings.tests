@@ -1,7 +1,9 @@
 // A statement counts only if it follows the first raising of its case's curtain in this browser.
 import test_tabs { BrowserTab, css }
 import ../rules/progress { Phase }
-import ../testing/matinee_7 { a_muddle, muddled_record, old_bars, old_record, the_truth, true_record }
+import ../testing/matinee_7 {
+  a_muddle, muddled_record, old_bars, old_record, the_truth, true_record,
+}
 import ../testing/records { bars, empty_notice, seen_notice }
 import ../testing/steps { give_answers, make_excuses, open_case, play_to, reply_to_her }
 

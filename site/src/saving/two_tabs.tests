@@ -1,9 +1,15 @@
 // Tabs share the record and the viewings, and neither loses the other's, even after a failed save.
 import random
 import test_tabs { css }
-import ../testing/matinee_7 { a_muddle }
-import ../testing/records { StoredEntry, StoredMark, bars, empty_notice, numbers_in_record, numbers_in_viewings, record_notes, reload_record, seen_notice, stored_record, unsaved_notice }
-import ../testing/steps { finish_another, finish_with_storage_full, give_answers, hurry_to_report, make_excuses, number_shown, open_case, play_to }
+import ../testing/matinee_7 { a_muddle, the_truth }
+import ../testing/records {
+  StoredEntry, StoredMark, bars, empty_notice, numbers_in_record, numbers_in_viewings, record_notes,
+  reload_record, seen_notice, stored_record, unsaved_notice,
+}
+import ../testing/steps {
+  finish_another, finish_with_storage_full, give_answers, give_first_choice, hurry_to_report,
+  make_excuses, number_shown, open_case, play_to,
+}
 
 with test_tabs
 
@@ -73,6 +79,28 @@ test "a viewing is remembered if there's room, though an earlier one in that tab
     hurry_to_report(first)
     expect record_notes(first) == ["Your record", seen_notice, empty_notice]
   }
+}
+
+test "a case that's waiting gives way to the same case, if another tab has saved that meanwhile" {
+  set_time_limit(120s)
+  first = open_case()
+  first.set_storage_full(true)
+  give_answers(make_excuses(first), the_truth)
+  first.set_storage_full(false)
+  give_answers(open_case(), a_muddle)
+
+  first.click("Take another case")
+  make_excuses(first)
+  for _ in 0..6 { give_first_choice(first, saying: "I’m guessing") }
+  expect reload_record(first) == ["Your record, over 2 cases"]
+  expect numbers_in_record(first).count(number => number == 7) == 1
+  expect bars(first) == [
+    "2 planted",
+    "1 right, 1 lapse",
+    "2 lapses, 6 guesses",
+    "1 right, 3 lapses, 2 planted",
+    "None yet",
+  ]
 }
 
 type Side = left | right

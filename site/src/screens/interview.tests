@@ -1,7 +1,7 @@
 import test_tabs { css }
 import ../rules/inquiry { Inquiry }
 import ../testing/records { bars }
-import ../testing/steps { give_answers, hear_her_out, open_case, play_to, swear_to_first_choice }
+import ../testing/steps { give_answers, give_first_choice, hear_her_out, open_case, play_to }
 
 with test_tabs
 
@@ -26,7 +26,7 @@ test "the constable asks six questions, each with its line-up" {
       expect tab.attribute(css(".lineup label:nth-child({place + 1}) svg"), "data-of") == name
     }
 
-    swear_to_first_choice(tab)
+    give_first_choice(tab)
   }
 }
 

@@ -1,5 +1,5 @@
 import test_tabs { BrowserTab, css, open_tab }
-import ../testing/steps { hear_her_out, play_to, swear_to_first_choice }
+import ../testing/steps { give_first_choice, hear_her_out, play_to }
 
 with test_tabs
 
@@ -9,7 +9,7 @@ fn transcript(tab: BrowserTab) -> List<Text> {
   play_to(tab, :interview)
   for _ in 0..12 {
     lines.append(tab.texts(css("#question, .lineup label")))
-    swear_to_first_choice(tab)
+    give_first_choice(tab)
   }
 
   lines

@@ -192,10 +192,11 @@ test "a guess can't land on a version that she never told" {
   expect tab.texts(css(".ruling")) == ["A guess, and wide of the mark."]
 }
 
+const unreached = "Nothing. You made your excuses before she got this far."
+
 test "the replay quotes only what she said, and tells what she skipped from what she never reached" {
   tab = make_excuses(open_case(), after_replies: 1)
   give_answers(tab, a_muddle, heard: [3, 6])
-  unreached = "Nothing. You made your excuses before she got this far."
   expected = [
     (
       "1. Lapse",
@@ -236,4 +237,42 @@ test "an ending that she left out isn't put down to excuses that came after her 
   give_answers(tab, ["Boot", "The Doctor", "Frying pan", "The Clown", "Judy", "Crown"])
   tab.click("6. Right")
   expect tab.texts(css(".hearsay p")) == ["Nothing. She left this moment out."]
+}
+
+test "a lapse that's put down to hearsay says whether she had a version of that moment" {
+  choices = ["Boot", "Carrot", "The Doctor", "The Doctor", "Blue starry box", "Mr. Punch"]
+  tab = give_answers(open_case(), choices, heard: [1, 2, 6])
+  expect tab.texts(css(".totals dd")) == ["2", "3", "1", "0"]
+  not_hers = "An ordinary lapse. You put it down to hearsay, but that isn’t her version."
+  rulings = [
+    ("1. Lapse", "An ordinary lapse. You put it down to hearsay, but she skipped this moment."),
+    ("2. Lapse", not_hers),
+    (
+      "4. Planted",
+      "A planted memory. She made that up, and you say you saw it with your own eyes.",
+    ),
+    ("6. Lapse", not_hers),
+  ]
+  for (label, ruling) in rulings {
+    tab.click(label)
+    expect tab.texts(css(".ruling")) == [ruling]
+  }
+}
+
+test "after excuses at her greeting, she's quoted under no answer, and has no part in a ruling" {
+  choices = ["Fish", "Broom", "Judy", "Judy", "Blue starry box", "Judy"]
+  tab = give_answers(make_excuses(open_case()), choices, guessed: [2, 3])
+  expect tab.texts(css("hgroup > *"))
+    == ["Right about all you swore to.", "You got away before Mrs. Prattle changed any details."]
+  expect tab.texts(css(".totals dd")) == ["4", "0", "0", "2"]
+  for i, label in tab.texts(css("[role=tab]")) {
+    tab.click(label)
+    ruling = match i + 1 {
+      2 => "A lucky guess."
+      3 => "A guess, and wide of the mark."
+      else => "Right, and all your own work."
+    }
+
+    expect tab.texts(css(".hearsay p, .ruling")) == [unreached, ruling]
+  }
 }

@@ -31,7 +31,7 @@ pub fn play_to(tab: BrowserTab, goal: Phase) -> ignorable BrowserTab {
       :playbill => tab.click("Raise the curtain")
       :show => wait(40s)  // No show is longer.
       :gossip => hear_her_out(tab).click("Face the constable")
-      :interview => while phase_shown(tab) == :interview { swear_to_first_choice(tab) }
+      :interview => while phase_shown(tab) == :interview { give_first_choice(tab) }
       :report => panic("nothing comes after the report")
     }
   }
@@ -59,9 +59,9 @@ pub fn make_excuses(tab: BrowserTab, after_replies: Int = 0) -> ignorable Browse
   tab
 }
 
-pub fn swear_to_first_choice(tab: BrowserTab) {
+pub fn give_first_choice(tab: BrowserTab, saying: Str = "I saw it") {
   play_to(tab, :interview).click(css(".lineup label:first-child input"))
-  tab.click("I saw it")
+  tab.click(saying)
 }
 
 // The witness says that they saw everything, apart from the questions that are listed by number.
