@@ -1,7 +1,8 @@
 // Generates every case that a player can be given, which the tests only sample. The proofs cover
 // calls that return, so they wouldn't notice a plot that gets stuck.
 import ../site/src/rules/bill { Bill }
-import ../site/src/rules/inquiry { Inquiry, Treatment, last_case_number }
+import ../site/src/rules/case { Case, last_case_number }
+import ../site/src/rules/inquiry { Inquiry, Treatment }
 
 fn has_full_lineups(inquiry: Inquiry) -> Bool {
   inquiry.questions.all(
@@ -33,7 +34,7 @@ fn is_complete(inquiry: Inquiry, bill: Bill) -> Bool {
 fn main() -> u8 {
   for bill in Bill.all {
     for case_number in 1..=last_case_number {
-      if not is_complete(Inquiry(bill, case_number), bill) {
+      if not is_complete(Inquiry(Case(bill, case_number)), bill) {
         Log.line("{bill.title}: case {case_number} is incomplete.")
         return 1
       }

@@ -24,7 +24,7 @@ claim never uses Random except [fresh_number]
 view Page() {
   <div class="house dark">
     <header class="marquee">
-      <p class="case-number">"Case no. {session.case_number}"</p>
+      <p class="case-number">"Case no. {session.case.number}"</p>
       if session.phase != :playbill { <Steps/> }
       <div class="tools">
         if session.phase != :playbill {

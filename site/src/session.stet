@@ -4,9 +4,9 @@ import storage
 import ./journal { journal }
 import ./sound
 import ./rules/bill { Bill }
+import ./rules/case { Case, last_case_number }
 import ./rules/casebook { Casebook, SeenBefore }
 import ./rules/fresh { fresh_number }
-import ./rules/inquiry { last_case_number }
 import ./rules/progress { Progress }
 import ./rules/verdict { Answer, examine }
 import ./rules/viewings { Viewings }
@@ -25,12 +25,13 @@ live viewings_writer = storage.slot("viewings", Viewings(), shows_notice: false)
 live saved_viewings = journal(@viewings_reader, @viewings_writer, Viewings())
 
 var progress = Progress(
-  linked_bill() else Bill.matinee,
-  linked_case() else fresh_number(@saved_viewings.value, @casebook),
+  Case(
+    linked_bill() else Bill.matinee,
+    linked_number() else fresh_number(@saved_viewings.value, @casebook),
+  )
 )
 
-pub live bill = @progress.bill
-pub live case_number = @progress.case_number
+pub live case = @progress.case
 pub live inquiry = @progress.inquiry
 pub live phase = @progress.phase
 pub live replies = @progress.replies
@@ -43,16 +44,16 @@ pub var filing = Filing.saved
 
 fn linked_bill() -> Bill? { Bill.from_name(try router.query("show")) }
 
-fn linked_case() -> Int? {
+fn linked_number() -> Int? {
   number = try (try router.query("case")).to_int()
   if 1 <= number <= last_case_number { number } else { none }
 }
 
-pub fn choose_bill(chosen: Bill) { @progress = Progress(chosen, @case_number) }
+pub fn choose_bill(chosen: Bill) { @progress = Progress(Case(chosen, @case.number)) }
 
 pub fn raise_curtain() {
-  (show, number, book) = (@bill, @case_number, @casebook)
-  is_first_viewing = @saved_viewings.add(viewings => viewings.add(show, number, book))
+  (shown, book) = (@case, @casebook)
+  is_first_viewing = @saved_viewings.add(viewings => viewings.add(shown, book))
   @progress.raise_curtain(is_first_viewing)
 
   // If a link stayed in the address, a reload would show the same farce again.
@@ -87,10 +88,10 @@ pub fn testify(answer: Answer) {
 }
 
 fn close_case() {
-  (show, number, results) = (@bill, @case_number, @findings)
+  (shown, results) = (@case, @findings)
   is_first_viewing = @progress.is_first_viewing
   @filing = {
-    @saved_casebook.add(book => book.add(show, number, is_first_viewing, results))
+    @saved_casebook.add(book => book.add(shown, is_first_viewing, results))
     if @saved_casebook.has_failed { :unsaved } else { :saved }
   } catch SeenBefore(_) {
     :seen_before
@@ -101,7 +102,8 @@ fn close_case() {
 
 // Nobody can unsee a show, so leaving a case always leads to a fresh one.
 pub fn open_new_case() {
-  @progress = Progress(@bill, fresh_number(@saved_viewings.newest(), @saved_casebook.newest()))
+  number = fresh_number(@saved_viewings.newest(), @saved_casebook.newest())
+  @progress = Progress(Case(@case.bill, number))
   change_scene()
 }
 

@@ -1,12 +1,9 @@
-import ../rules/bill { Bill }
+import ../rules/case { Case }
 import ../rules/inquiry { Inquiry }
 import ./frame { as_seen }
 
-test "any answer can be restaged, and lands just where the truth was" (
-  bill: Bill,
-  case_number: Int,
-) {
-  inquiry = Inquiry(bill, case_number)
+test "any answer can be restaged, and lands just where the truth was" (case: Case) {
+  inquiry = Inquiry(case)
   for question in inquiry.questions {
     t = freeze_time(inquiry.play.beats[question.beat].event, question.role)
     real = as_seen(inquiry.play, question.beat, t)

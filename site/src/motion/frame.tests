@@ -1,4 +1,4 @@
-import ../rules/bill { Bill }
+import ../rules/case { Case }
 import ../rules/inquiry { Inquiry }
 import ./acting { climax }
 import ./pose { shelf_y }
@@ -6,8 +6,8 @@ import ./pose { shelf_y }
 // Whether a point is below the pelmet, between the curtains, and above the shelf and the boxes.
 pub fn is_in_view(at: Placement) -> Bool { 60.0 < at.x < 940.0 and 80.0 < at.y < shelf_y - 55.0 }
 
-test "whatever the constable asks about is drawn in plain view" (bill: Bill, case_number: Int) {
-  inquiry = Inquiry(bill, case_number)
+test "whatever the constable asks about is drawn in plain view" (case: Case) {
+  inquiry = Inquiry(case)
   for question in inquiry.questions {
     frame = as_seen(inquiry.play, question.beat, climax)
     expect frame.darkness == 0.0
@@ -22,11 +22,8 @@ test "whatever the constable asks about is drawn in plain view" (bill: Bill, cas
   }
 }
 
-test "no prop is drawn twice, and one that's in a visible hand is always drawn" (
-  bill: Bill,
-  case_number: Int,
-) {
-  play = Inquiry(bill, case_number).play
+test "no prop is drawn twice, and one that's in a visible hand is always drawn" (case: Case) {
+  play = Inquiry(case).play
   for index, beat in play.beats {
     frame = with_lights_on(play, index, 0.5)
     for prop in Prop.all {
@@ -39,18 +36,15 @@ test "no prop is drawn twice, and one that's in a visible hand is always drawn" 
 }
 
 test "a blackout shows nothing of what happens in it" {
-  play = Inquiry(:matinee, 1).play
+  play = Inquiry(Case(:matinee, 1)).play
   dark = play.beats.find_where(beat => not beat.is_lit) else panic("every play has a blackout")
   for t in [0.1, 0.3, climax, 0.9] { expect as_seen(play, dark, t) == Frame { darkness: 1.0 } }
   expect as_seen(play, dark, 0.09).puppets.map(it => (it.puppet, it.pose.grip()))
     == with_lights_on(play, dark, 0.0).puppets.map(it => (it.puppet, it.pose.grip()))
 }
 
-test "each beat starts and ends with every prop drawn in its holder's hand" (
-  bill: Bill,
-  case_number: Int,
-) {
-  play = Inquiry(bill, case_number).play
+test "each beat starts and ends with every prop drawn in its holder's hand" (case: Case) {
+  play = Inquiry(case).play
   for index, beat in play.beats {
     for (t, stage) in [(0.0, beat.before), (1.0, beat.after)] {
       frame = with_lights_on(play, index, t)
@@ -65,7 +59,7 @@ test "each beat starts and ends with every prop drawn in its holder's hand" (
 }
 
 test "nobody's face gives away the chase that's run in the dark at the gala of case 12" {
-  play = Inquiry(:gala, 12).play
+  play = Inquiry(Case(:gala, 12)).play
   expect play.beats[8].event == :chase(:ghost, :judy) and not play.beats[8].is_lit
   expect as_seen(play, 8, 0.02).puppets.map(it => it.pose.mood)
     == [:cheery, :cheery, :cheery, :cheery]

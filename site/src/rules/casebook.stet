@@ -1,6 +1,7 @@
 // A witness's results over all their cases. One case is too few to show a pattern.
 import json { Json }
 import ./bill { Bill }
+import ./case { Case }
 import ./collection { Collection }
 import ./inquiry { Treatment }
 import ./luck { Miss }
@@ -10,6 +11,7 @@ import ./verdict { Finding, Source, Verdict }
 data Mark { treatment: Treatment, verdict: Verdict, source: Source? = none }
 
 data Entry {
+  // These two are the case, laid out as saved records have always had it.
   bill: Bill,
   case_number: Int,
   // The answers that were sworn to. Guesses are kept apart, since an older page in another tab
@@ -18,6 +20,8 @@ data Entry {
   guesses: List<Treatment> = [],
   misses: List<Miss> = [],
 }
+
+fn Entry.case(self) -> Case { Case(@bill, @case_number) }
 
 pub type Casebook { entries: List<Entry> }
 pub type SeenBefore {}
@@ -28,9 +32,7 @@ pub Casebook is Json
 
 pub fn Casebook.new() -> Casebook {
   // With the claims on `add`, these fix what the record says after any run of cases.
-  claim every bill: Bill {
-    every case_number: Int { not result.has_case(bill, case_number) }
-  }
+  claim every case: Case { not result.has(case) }
 
   claim every treatment: Treatment {
     every verdict: Verdict { result.count(treatment, verdict) == 0 }
@@ -51,28 +53,18 @@ pub fn Casebook.older_case_count(self) -> Int {
   @entries.count(entry => entry.marks.any(mark => mark.source is none))
 }
 
-pub fn Casebook.has_case(self, bill: Bill, case_number: Int) -> Bool {
-  @entries.any(entry => entry.bill == bill and entry.case_number == case_number)
+pub fn Casebook.has(self, case: Case) -> Bool { @entries.any(entry => entry.case() == case) }
+
+pub fn Casebook.cases(self) -> List<Case> {
+  claim every case: Case { result.has(case) == @has(case) }
+
+  @entries.map(entry => entry.case())
 }
 
-pub fn Casebook.case_numbers(self) -> List<Int> {
-  claim every number: Int {
-    result.has(number) == any bill: Bill { @has_case(bill, number) }
-  }
-
-  @entries.map(entry => entry.case_number)
-}
-
-pub fn Casebook.add(
-  edit self,
-  bill: Bill,
-  case_number: Int,
-  is_first_viewing: Bool,
-  findings: [Finding],
-) {
+pub fn Casebook.add(edit self, case: Case, is_first_viewing: Bool, findings: [Finding]) {
   // Only the first try at a case counts, since by the second the witness knows what to look for.
-  claim succeeds == (is_first_viewing and not (old self).has_case(bill, case_number))
-  claim if succeeds { @has_case(bill, case_number) } else { identical(self, old self) }
+  claim succeeds == (is_first_viewing and not (old self).has(case))
+  claim if succeeds { @has(case) } else { identical(self, old self) }
 
   // A first try adds each of its answers to the record once, and loses nothing that was there.
   claim if succeeds {
@@ -111,14 +103,9 @@ pub fn Casebook.add(
   claim @older_case_count() == (old self).older_case_count()
 
   // No other case is marked as tried, or is forgotten.
-  claim every other_bill: Bill {
-    every other_number: Int {
-      (other_bill, other_number) == (bill, case_number)
-        or @has_case(other_bill, other_number) == (old self).has_case(other_bill, other_number)
-    }
-  }
+  claim every other: Case { other == case or @has(other) == (old self).has(other) }
 
-  if not is_first_viewing or @has_case(bill, case_number) { fail SeenBefore {} }
+  if not is_first_viewing or @has(case) { fail SeenBefore {} }
   marks = findings
     .filter(it => it.verdict != :guess)
     .map(it => Mark { treatment: it.treatment, verdict: it.verdict, source: it.answer.source })
@@ -128,7 +115,7 @@ pub fn Casebook.add(
     is_her_version: it.landing == :her_version,
   })
 
-  @entries.push(Entry { bill, case_number, marks, guesses, misses })
+  @entries.push(Entry { bill: case.bill, case_number: case.number, marks, guesses, misses })
 }
 
 pub Casebook is Collection {
@@ -136,19 +123,16 @@ pub Casebook is Collection {
     // No case that was here is lost, changed or counted again.
     claim @entries.size >= old @entries.size and @entries[..old @entries.size] == old @entries
     claim every entry in @entries[old @entries.size..] {
-      other.entries.has(entry) and not (old self).has_case(entry.bill, entry.case_number)
+      other.entries.has(entry) and not (old self).has(entry.case())
     }
 
     // Each of the others comes in with all its answers, and comes once.
-    claim every entry in other.entries {
-      (old self).has_case(entry.bill, entry.case_number) or @entries.has(entry)
-    }
+    claim every entry in other.entries { (old self).has(entry.case()) or @entries.has(entry) }
 
     claim @case_count()
-      == (old self).case_count()
-        + other.entries.count(entry => not (old self).has_case(entry.bill, entry.case_number))
+      == (old self).case_count() + other.entries.count(entry => not (old self).has(entry.case()))
 
-    missing = other.entries.filter(entry => not @has_case(entry.bill, entry.case_number))
+    missing = other.entries.filter(entry => not @has(entry.case()))
     @entries.append(missing)
   }
 }

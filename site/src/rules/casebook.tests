@@ -29,11 +29,12 @@ test "any older record keeps its counts, and has nothing seen, heard, guessed or
 test "an older page can read a new record, and takes no guess for a sworn answer" (
   sources: [Source; 6],
 ) {
-  inquiry = Inquiry(:matinee, 7)
+  case = Case(:matinee, 7)
+  inquiry = Inquiry(case)
   answers =
     List.filled_by(6, i => Answer { choice: inquiry.questions[i].truth, source: sources[i] })
   var book = Casebook()
-  book.add(:matinee, 7, true, examine(inquiry, answers))
+  book.add(case, true, examine(inquiry, answers))
   saved = json.decode<OldCasebook>(json.encode(book))
   expect saved.entries[0].marks.size == sources.count(source => source != :guessed)
 }

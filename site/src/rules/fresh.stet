@@ -1,13 +1,13 @@
 // Chooses the number of the next case.
 import ./bill { Bill }
+import ./case { Case, last_case_number }
 import ./casebook { Casebook }
-import ./inquiry { last_case_number }
 import ./viewings { Viewings }
 
 // A number is spoiled by a viewing at any show, since the player can still change the show.
 spec fn is_seen(number: Int, viewings: Viewings, casebook: Casebook) -> Bool {
   any bill: Bill {
-    viewings.has_case(bill, number) or casebook.has_case(bill, number)
+    viewings.cases.has(Case { bill, number }) or casebook.has(Case { bill, number })
   }
 }
 
@@ -19,7 +19,7 @@ pub fn fresh_number(viewings: Viewings, casebook: Casebook) -> Int {
     every number in 1..=last_case_number { is_seen(number, viewings, casebook) }
   }
 
-  seen = Set.of(viewings.case_numbers() + casebook.case_numbers())
+  seen = Set.of(numbers_of(viewings.cases) + numbers_of(casebook.cases()))
   var unseen = List<Int>()
   for number in 1..=last_case_number {
     invariant every it in unseen { 1 <= it <= last_case_number and not seen.has(it) }
@@ -32,4 +32,12 @@ pub fn fresh_number(viewings: Viewings, casebook: Casebook) -> Int {
 
   if unseen.is_empty() { return 1 + Random.below(last_case_number) }
   unseen[Random.below(unseen.size)]
+}
+
+fn numbers_of(cases: [Case]) -> List<Int> {
+  claim every number: Int {
+    result.has(number) == any bill: Bill { cases.has(Case { bill, number }) }
+  }
+
+  cases.map(case => case.number)
 }

@@ -1,14 +1,12 @@
 // One whole case: the play, the bystander's retelling of it, and the constable's questions.
 import random { Rng }
-import ./bill { Bill }
+import ./case { Case }
 import ./play { Play, is_lit_theft }
 import ./playwright
 import ./question { Question, is_fair, pose }
 import ./retelling { Remark, Twist, is_invented_prop, is_sound, mislead, was_suggested }
 import ./stage { Stage }
 import ./troupe { Detail, Prop }
-
-pub const last_case_number = 99_999
 
 // What the bystander did with a detail that the constable asks about.
 pub type Treatment = changed | repeated | left_out
@@ -59,9 +57,10 @@ spec fn asks_for_thief(play: Play, question: Question) -> Bool {
   play.beats.get(question.beat)?.event is some(:steal(_, _)) and question.role == :actor
 }
 
-// The same bill and case number always give the same inquiry.
-pub fn Inquiry.new(bill: Bill, case_number: Int) -> Inquiry {
-  var rng = random.stream(case_number, Int(bill))
+// The same case always gives the same inquiry.
+pub fn Inquiry.new(case: Case) -> Inquiry {
+  bill = case.bill
+  var rng = random.stream(case.number, Int(bill))
   play = playwright.write(bill, edit rng)
   drafts = choose_questions(play, bill.question_count(), edit rng)
   var treatments = Treatment.all.flat_map(treatment => List.filled(bill.group_size, treatment))

@@ -2,6 +2,7 @@
 // of what the page first gave. If one fails, mend the generator and leave the checksum.
 import crc { crc32 }
 import ./bill { Bill }
+import ./case { Case }
 import ./inquiry { Inquiry }
 import ./play { Play }
 import ./wording { narrate }
@@ -17,7 +18,10 @@ test "an old link plays the same show" {
   (bill, checksum) =
     each((Bill.matinee, 1913603782), (Bill.evening, 2066002739), (Bill.gala, 3325736434))
   var scripts = ""
-  for case_number in 1..=last_sample { scripts.add(script_of(Inquiry(bill, case_number).play)) }
+  for case_number in 1..=last_sample {
+    scripts.add(script_of(Inquiry(Case(bill, case_number)).play))
+  }
+
   expect Int(crc32(0, scripts)) == checksum
 }
 
@@ -53,7 +57,7 @@ test "an old link that asked about the theft keeps its questions and her story" 
   var testimony = ""
   for case_number in 1..=last_sample {
     if once_without_theft(bill).has(case_number) { continue }
-    testimony.add(testimony_of(Inquiry(bill, case_number)))
+    testimony.add(testimony_of(Inquiry(Case(bill, case_number))))
   }
 
   expect Int(crc32(0, testimony)) == checksum
@@ -66,7 +70,7 @@ test "a link keeps its line-ups, wherever her story is cut short" {
     each((Bill.matinee, 8439916), (Bill.evening, 3318285431), (Bill.gala, 2894208794))
   var lineups = ""
   for case_number in 1..=200 {
-    whole = Inquiry(bill, case_number)
+    whole = Inquiry(Case(bill, case_number))
     for remark_count in 0..=whole.retelling.size {
       for asked in whole.cut_short(remark_count).questions {
         lineups.add(asked.choices.map(choice => choice.title()).join(" "))

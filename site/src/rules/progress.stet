@@ -1,6 +1,6 @@
 // How far a witness has got with one case. Only the steps here can move them on, so no screen can
 // leave a phase out, or have their answers judged against another play.
-import ./bill { Bill }
+import ./case { Case }
 import ./inquiry { Inquiry, is_cut_from }
 import ./verdict { Answer }
 
@@ -10,8 +10,7 @@ pub type Phase = playbill | show | gossip | interview | report
 pub const remarks_per_speech = 2
 
 pub type Progress {
-  pub readonly bill: Bill,
-  pub readonly case_number: Int,
+  pub readonly case: Case,
   pub readonly inquiry: Inquiry,
   pub readonly phase: Phase = :playbill,
   // This is settled as the curtain rises, so it doesn't matter which tab finishes first.
@@ -34,10 +33,10 @@ pub type Progress {
     :report => @answers.size == @inquiry.questions.size
   }
 
-pub fn Progress.new(bill: Bill, case_number: Int) -> Progress {
-  claim result.phase == :playbill and result.bill == bill and result.case_number == case_number
+pub fn Progress.new(case: Case) -> Progress {
+  claim result.phase == :playbill and result.case == case
 
-  Progress { bill, case_number, inquiry: Inquiry(bill, case_number) }
+  Progress { case, inquiry: Inquiry(case) }
 }
 
 pub fn Progress.raise_curtain(edit self, is_first_viewing: Bool) {

@@ -1,12 +1,11 @@
 import ./verdict { examine, tally }
 
 test "a witness can get through any case, one phase at a time" (
-  bill: Bill,
-  case_number: Int,
+  case: Case,
   is_first_viewing: Bool,
 ) {
-  var progress = Progress(bill, case_number)
-  inquiry = Inquiry(bill, case_number)
+  var progress = Progress(case)
+  inquiry = Inquiry(case)
   expect progress.inquiry == inquiry
   progress.raise_curtain(is_first_viewing)
   progress.lower_curtain()
@@ -26,8 +25,8 @@ test "a witness can get through any case, one phase at a time" (
 }
 
 // She's left after this many replies, or just before her goodbye if that comes first.
-fn leave_early(bill: Bill, case_number: Int, replies: Int) -> Progress {
-  var progress = Progress(bill, case_number)
+fn leave_early(case: Case, replies: Int) -> Progress {
+  var progress = Progress(case)
   progress.raise_curtain(true)
   progress.lower_curtain()
   for _ in 0..min(replies, progress.inquiry.retelling.size.ceil_div(2)) { progress.reply() }
@@ -35,13 +34,10 @@ fn leave_early(bill: Bill, case_number: Int, replies: Int) -> Progress {
   progress
 }
 
-test "of all the lies that she had ready, only those that she told are planted" (
-  bill: Bill,
-  case_number: Int,
-) {
-  whole = Inquiry(bill, case_number)
+test "of all the lies that she had ready, only those that she told are planted" (case: Case) {
+  whole = Inquiry(case)
   for replies in 0..=whole.retelling.size.ceil_div(2) {
-    var progress = leave_early(bill, case_number, replies)
+    var progress = leave_early(case, replies)
     for asked in whole.questions {
       expect progress.phase == :interview
       choice = whole.remark_on(asked.beat)?.twist?.detail else asked.truth
@@ -55,20 +51,20 @@ test "of all the lies that she had ready, only those that she told are planted" 
 
     counts = tally(examine(progress.inquiry, progress.answers))
     expect progress.phase == :report
-    expect counts.planted == told and counts.lapses == bill.group_size - told
+    expect counts.planted == told and counts.lapses == case.bill.group_size - told
   }
 }
 
-test "leaving after her last remark changes nothing in the case" (bill: Bill, case_number: Int) {
-  expect leave_early(bill, case_number, 99).inquiry == Inquiry(bill, case_number)
+test "leaving after her last remark changes nothing in the case" (case: Case) {
+  expect leave_early(case, 99).inquiry == Inquiry(case)
 }
 
 // At matinée 122 she invents a lollipop after one reply, and again after three. The second time is
 // for the third question.
 test "a prop that she invents twice leaves its second line-up only if she's stopped in between" {
-  whole = Inquiry(:matinee, 122).questions
+  whole = Inquiry(Case(:matinee, 122)).questions
   replies = each(0..=5)
-  for i, asked in leave_early(:matinee, 122, replies).inquiry.questions {
+  for i, asked in leave_early(Case(:matinee, 122), replies).inquiry.questions {
     if i == 2 and replies is 1 | 2 {
       expect asked.choices[..3] == whole[i].choices[..3] and Set.of(asked.choices).size == 4
       expect whole[i].choices[3] == :prop(:lollipop) and asked.choices[3] != :prop(:lollipop)

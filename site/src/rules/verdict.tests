@@ -1,4 +1,4 @@
-import ./bill { Bill }
+import ./case { Case }
 
 // The weapon in beat 5 was a pan. The bystander said that it was a fish, and that a boot was thrown
 // in beat 6.
@@ -29,16 +29,15 @@ test "a false detail from another moment doesn't make an error planted" {
 }
 
 test "a witness who believes every word has only planted errors, unless they're guessing" (
-  bill: Bill,
-  case_number: Int,
+  case: Case,
   source: Source,
 ) {
-  inquiry = Inquiry(bill, case_number)
+  inquiry = Inquiry(case)
   answers = inquiry.questions.map(asked => {
     Answer { choice: inquiry.remark_on(asked.beat)?.twist?.detail else asked.truth, source }
   })
 
-  planted = bill.group_size
+  planted = case.bill.group_size
   expected = match source {
     :seen => Tally { correct: 2 * planted, planted, planted_and_seen: planted }
     :heard => Tally { correct: 2 * planted, planted }

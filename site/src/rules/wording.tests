@@ -1,5 +1,5 @@
-import ./bill { Bill }
 import ./event { all_events }
+import ./case { Case }
 import ./inquiry { Inquiry }
 import ./troupe { Crate, Hat, Prop, Puppet }
 
@@ -22,10 +22,9 @@ test "a twist changes its own detail and no other" {
 }
 
 test "the bystander really says each detail that she's held to have changed or repeated" (
-  bill: Bill,
-  case_number: Int,
+  case: Case,
 ) {
-  inquiry = Inquiry(bill, case_number)
+  inquiry = Inquiry(case)
   for asked in inquiry.questions {
     remark = inquiry.remark_on(asked.beat) else continue
     said = gossip(inquiry.play, remark).text()
@@ -34,8 +33,8 @@ test "the bystander really says each detail that she's held to have changed or r
   }
 }
 
-test "a question fits only one beat of the play, lit or dark" (bill: Bill, case_number: Int) {
-  inquiry = Inquiry(bill, case_number)
+test "a question fits only one beat of the play, lit or dark" (case: Case) {
+  inquiry = Inquiry(case)
   for asked in inquiry.questions {
     for beat, other in inquiry.play.beats {
       if beat == asked.beat or prompt(other.event, asked.role) is none { continue }
@@ -44,8 +43,8 @@ test "a question fits only one beat of the play, lit or dark" (bill: Bill, case_
   }
 }
 
-test "every beat and every remark can be put into words" (bill: Bill, case_number: Int) {
-  inquiry = Inquiry(bill, case_number)
+test "every beat and every remark can be put into words" (case: Case) {
+  inquiry = Inquiry(case)
   for beat in inquiry.play.beats { expect not narrate(beat.event).text().has('>') }
   for remark in inquiry.retelling { expect not gossip(inquiry.play, remark).text().has('>') }
 }
@@ -138,7 +137,7 @@ test "no sentence takes a prop to be one thing or several, or a puppet to be a h
 }
 
 test "the matinée of case 1 reads properly, with the sausages thrown and the Clown frightened" {
-  inquiry = Inquiry(:matinee, 1)
+  inquiry = Inquiry(Case(:matinee, 1))
   said = inquiry.retelling.map(remark => gossip(inquiry.play, remark).text()).join(" ")
   expect said.contains("flings the sausages through the air, and the Ghost makes the catch.")
   expect said.contains("and the Clown jumps a mile, poor thing.")

@@ -1,6 +1,6 @@
 // The page never chooses a number that this browser has seen, while another is left.
 import test_tabs { BrowserTab, open_blank_tab }
-import ../rules/inquiry { last_case_number }
+import ../rules/case { last_case_number }
 import ../testing/records { StoredEntry, stored_record, stored_viewings }
 import ../testing/steps { hurry_to_report, number_shown, open_case }
 

@@ -2,6 +2,7 @@ import test_tabs { BrowserTab, css, wait }
 import ../motion/pose { Pose }
 import ../rules/bill { Bill }
 import ../rules/event { Event, Role, all_events }
+import ../rules/case { Case }
 import ../rules/inquiry { Inquiry }
 import ../rules/question { prompt }
 import ../rules/troupe { Prop, Puppet }
@@ -13,7 +14,7 @@ with test_tabs
 fn watch_replay(bill: Bill, case_number: Int, question: Int) -> BrowserTab {
   tab = give_answers(
     open_case(bill, case_number),
-    Inquiry(bill, case_number).questions.map(it => it.truth.title()),
+    Inquiry(Case(bill, case_number)).questions.map(it => it.truth.title()),
   )
   tab.click("{question + 1}. Right")
   wait(10s)
@@ -65,7 +66,7 @@ test "the replay of any question about who got a prop ends with the prop in thei
 
   expect unwatched.size == 5
   for case_number in 1..=50 {
-    inquiry = Inquiry(:evening, case_number)
+    inquiry = Inquiry(Case(:evening, case_number))
     for i, question in inquiry.questions {
       event = inquiry.play.beats[question.beat].event
       (receiver, prop) = receipt(event, question.role) else continue
@@ -84,7 +85,7 @@ test "someone who wants less motion gets the catch as a still picture, at once" 
   set_time_limit(120s)
   tab = play_to(open_case(:matinee, 10), :interview)
   tab.set_reduced_motion(true)
-  give_answers(tab, Inquiry(:matinee, 10).questions.map(it => it.truth.title()))
+  give_answers(tab, Inquiry(Case(:matinee, 10)).questions.map(it => it.truth.title()))
   expect tab.count(css(".ring")) == 2 and is_drawn_holding(tab, :ghost, :carrot)
 }
 

@@ -1,4 +1,5 @@
 import test_tabs { css, wait }
+import ../rules/case { Case }
 import ../testing/matinee_7 { the_truth }
 import ../testing/steps { give_answers, hear_her_out, open_case, play_to, reply_to_her }
 
@@ -50,7 +51,7 @@ test "however a reply is pressed twice, each speech in turn can be read from its
   tab = play_to(open_case(:matinee, 1683), :gossip)
   tab.resize(width, height)
   reply = css(".conversation .primary")
-  for speech in speeches_for(Inquiry(:matinee, 1683))[1..] {
+  for speech in speeches_for(Inquiry(Case(:matinee, 1683)))[1..] {
     match press {
       "click" => tab.double_click(reply)
       "tap" => for _ in 0..2 { tab.tap(reply) }
@@ -115,7 +116,7 @@ test "excuses are ignored within half a second of a reply" {
 
 test "pressing Enter again and again still hears her out" {
   tab = play_to(open_case(), :gossip)
-  for speech in speeches_for(Inquiry(:matinee, 7)) {
+  for speech in speeches_for(Inquiry(Case(:matinee, 7))) {
     expect tab.texts(css(".speech:last-child")) == [speech]
     tab.press("enter")
     wait(1s)

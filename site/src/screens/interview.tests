@@ -1,4 +1,5 @@
 import test_tabs { css }
+import ../rules/case { Case }
 import ../rules/inquiry { Inquiry }
 import ../testing/records { bars }
 import ../testing/steps { give_answers, give_first_choice, hear_her_out, open_case, play_to }
@@ -101,7 +102,7 @@ test "the lollipop that she invents twice at matinée 122 is offered, and plante
 test "the constable asks who stole the sausages at matinée 3" {
   tab = play_to(open_case(:matinee, 3), :interview)
   var thieves = List<Text>()
-  for question in Inquiry(:matinee, 3).questions {
+  for question in Inquiry(Case(:matinee, 3)).questions {
     if tab.is_visible("Who crept up on tiptoe and stole the sausages?") {
       thieves.push(question.truth.title())
     }

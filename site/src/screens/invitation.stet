@@ -11,7 +11,7 @@ pub view Invitation() {
   action copy_link() {
     skip if running
 
-    link = "{window.origin}{window.location.pathname}?case={session.case_number}&show={session.bill.name}"
+    link = "{window.origin}{window.location.pathname}?case={session.case.number}&show={session.case.bill.name}"
     if await Clipboard.write(link) {
       toasts.show("Link copied. Don’t tell them about Mrs. Prattle.", kind: :success)
     } else {

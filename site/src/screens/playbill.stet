@@ -65,7 +65,7 @@ view Ticket(bill: Bill) {
       type="radio"
       name="bill"
       aria-label={bill.title}
-      checked={session.bill == bill}
+      checked={session.case.bill == bill}
       on.change={session.choose_bill(bill)}
     />
     <span>

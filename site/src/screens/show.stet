@@ -30,7 +30,7 @@ pub view Show() {
     run while not @is_paused
 
     await each_frame(seconds => {
-      @clock += seconds / session.bill.beat_seconds
+      @clock += seconds / session.case.bill.beat_seconds
       @clock < @length + curtain_time
     })
 

@@ -1,5 +1,6 @@
 import test_tabs { BrowserTab, css, wait }
 import ../rules/bill { Bill }
+import ../rules/case { Case }
 import ../rules/inquiry { Inquiry }
 import ../testing/steps { open_case, play_to }
 
@@ -79,7 +80,7 @@ fn watch(tab: BrowserTab, frame_rate: Int, within: Duration) -> List<Sighting> {
 
 fn expect_whole_show(sightings: [Sighting], bill: Bill, frames_per_beat: Int) {
   var expected = List<Sighting>()
-  for beat in Inquiry(bill, 7).play.beats {
+  for beat in Inquiry(Case(bill, 7)).play.beats {
     caption: Text = if beat.is_lit { narrate(beat.event).text() } else { "The lights went out." }
     add_frames(edit expected, caption, frames_per_beat)
   }

@@ -6,6 +6,7 @@ import ../motion/frame { Frame, outcry, with_lights_on }
 import ../motion/pose { Placement, crate_x, crate_y, shelf_y }
 import ../rules/bill { Bill }
 import ../rules/event { Event, Place, Role, Transfer, all_events }
+import ../rules/case { Case }
 import ../rules/inquiry { Inquiry }
 import ../rules/play { Beat, Play }
 import ../rules/question { Question, prompt }
@@ -25,7 +26,7 @@ fn details_of(event: Event, roles: [Role]) -> List<Detail> {
 
 // If this fails, the generator has changed, and the tour needs other cases.
 test "the tour has every gag, and has everything both on the stage and in a line-up" {
-  inquiries = tour.map(((bill, case_number)) => Inquiry(bill, case_number))
+  inquiries = tour.map(((bill, case_number)) => Inquiry(Case(bill, case_number)))
   events = inquiries.flat_map(it => it.play.beats).filter(it => it.is_lit).map(it => it.event)
   staged = events.flat_map(event => details_of(event, Role.all))
   offered = inquiries.flat_map(it => it.questions).flat_map(it => it.choices)
@@ -52,7 +53,7 @@ fn sights_of(beat: Beat) -> List<Detail> {
 // Takes a show that has just begun, and calls `look` at the climax of each beat.
 fn at_each_climax(bill: Bill, case_number: Int, look: fn(Beat)) {
   wait_beats(bill, 0.5 + climax)  // The curtains take half a beat.
-  for beat in Inquiry(bill, case_number).play.beats {
+  for beat in Inquiry(Case(bill, case_number)).play.beats {
     look(beat)
     wait_beats(bill, 1.0)
   }
@@ -90,7 +91,7 @@ test "each picture in a line-up is of the thing that's named under it" {
   set_time_limit(120s)
   (bill, case_number) = each(tour)
   tab = play_to(open_case(bill, case_number), :interview)
-  for question in Inquiry(bill, case_number).questions {
+  for question in Inquiry(Case(bill, case_number)).questions {
     expect tab.texts(css(".lineup label")) == question.choices.map(it => Text(it.title()))
     for i, choice in question.choices {
       expect_drawn(tab, ".lineup label:nth-child({i + 1})", [choice])
@@ -113,7 +114,7 @@ test "any answer is called planted exactly when it's false and she was seen to s
   set_time_limit(120s)
   (bill, case_number) = each(tour)
   place_in_lineup = each(0..4)
-  inquiry = Inquiry(bill, case_number)
+  inquiry = Inquiry(Case(bill, case_number))
   tab = hear_her_out(open_case(bill, case_number))
   speeches = tab.texts(css(".speech"))
   heard = speeches[1..speeches.size - 1].join(" ")
@@ -141,7 +142,7 @@ fn wrong_answer_to(question: Question) -> Detail {
 test "the replay draws the real moment, and beside it the same moment with the witness's answer" {
   set_time_limit(120s)
   (bill, case_number) = each(tour)
-  inquiry = Inquiry(bill, case_number)
+  inquiry = Inquiry(Case(bill, case_number))
   tab = give_answers(
     open_case(bill, case_number),
     inquiry.questions.map(question => wrong_answer_to(question).title()),
@@ -162,7 +163,7 @@ test "the replay draws the real moment, and beside it the same moment with the w
 test "the encore lists each prop once, in the place that it has before and after every beat" {
   set_time_limit(120s)
   (bill, case_number) = each(tour)
-  inquiry = Inquiry(bill, case_number)
+  inquiry = Inquiry(Case(bill, case_number))
   tab = give_answers(
     open_case(bill, case_number),
     inquiry.questions.map(question => question.truth.title()),
@@ -211,7 +212,7 @@ fn apparent_place(move: Transfer, frame: Frame) -> Place? {
 test "at every stop of the encore's slider, a moving prop is listed where it's drawn" {
   set_time_limit(120s)
   (bill, case_number) = each(tour)
-  inquiry = Inquiry(bill, case_number)
+  inquiry = Inquiry(Case(bill, case_number))
   tab = give_answers(
     open_case(bill, case_number),
     inquiry.questions.map(question => question.truth.title()),
