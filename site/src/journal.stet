@@ -1,11 +1,11 @@
 // Keeps a collection in the browser, where every tab adds to it and storage may be full.
 import json { Json }
 import storage
-import ./rules/collection { Collection }
+import ./rules/mergeable { Mergeable }
 
 // It takes two slots with the same key. Once a slot has failed to save, it stops following other
 // tabs, and its `change` may never save again. So one only reads, and the other is only ever `set`.
-pub helper journal<T: Collection + Json + Equal + Copy + Owned>(
+pub helper journal<T: Mergeable + Json + Equal + Copy + Owned>(
   reader: storage.slot<T>,
   writer: storage.slot<T>,
   empty: T,
@@ -13,7 +13,7 @@ pub helper journal<T: Collection + Json + Equal + Copy + Owned>(
   // What this tab has added and couldn't save.
   var unsaved = empty
 
-  pub live value = joined(reader.value, @unsaved)
+  pub live value = merged(reader.value, @unsaved)
 
   // Whether the latest addition couldn't be saved. If so, it's saved after the next that can be.
   pub var has_failed = false
@@ -34,7 +34,7 @@ pub helper journal<T: Collection + Json + Equal + Copy + Owned>(
     // The addition goes by itself, since there may be room for it and not for all that's waiting.
     @has_failed = not save(addition)
     if @has_failed {
-      @unsaved.add_all(addition)
+      @unsaved.merge(addition)
     } else if @unsaved != empty and save(@unsaved) {
       @unsaved = empty
     }
@@ -44,12 +44,12 @@ pub helper journal<T: Collection + Json + Equal + Copy + Owned>(
 
   fn save(additions: T) -> Bool {
     reader.read_again()
-    writer.set(joined(reader.value, additions))
+    writer.set(merged(reader.value, additions))
     not writer.has_failed
   }
 }
 
-fn joined<T: Collection>(take whole: T, additions: T) -> T {
-  whole.add_all(additions)
+fn merged<T: Mergeable>(take whole: T, additions: T) -> T {
+  whole.merge(additions)
   whole
 }

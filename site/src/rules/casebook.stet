@@ -2,9 +2,9 @@
 import json { Json }
 import ./bill { Bill }
 import ./case { Case }
-import ./collection { Collection }
 import ./inquiry { Treatment }
 import ./luck { Miss }
+import ./mergeable { Mergeable }
 import ./verdict { Finding, Source, Verdict }
 
 // An older page didn't save how the witness knew.
@@ -118,8 +118,8 @@ pub fn Casebook.add(edit self, case: Case, is_first_viewing: Bool, findings: [Fi
   @entries.push(Entry { bill: case.bill, case_number: case.number, marks, guesses, misses })
 }
 
-pub Casebook is Collection {
-  fn add_all(edit self, other: Casebook) {
+pub Casebook is Mergeable {
+  fn merge(edit self, other: Casebook) {
     // No case that was here is lost, changed or counted again.
     claim @entries.size >= old @entries.size and @entries[..old @entries.size] == old @entries
     claim every entry in @entries[old @entries.size..] {

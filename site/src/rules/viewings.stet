@@ -2,7 +2,7 @@
 import json { Json }
 import ./case { Case }
 import ./casebook { Casebook }
-import ./collection { Collection }
+import ./mergeable { Mergeable }
 
 pub type Viewings { pub readonly cases: List<Case> }
 
@@ -30,8 +30,8 @@ pub fn Viewings.add(edit self, case: Case, casebook: Casebook) -> Bool {
   not casebook.has(case)
 }
 
-pub Viewings is Collection {
-  fn add_all(edit self, other: Viewings) {
+pub Viewings is Mergeable {
+  fn merge(edit self, other: Viewings) {
     claim every case: Case {
       @cases.has(case) == ((old @cases).has(case) or other.cases.has(case))
     }

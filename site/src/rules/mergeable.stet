@@ -1,5 +1,5 @@
 // Something that only grows, so that what two tabs have added can be put together.
-pub trait Collection {
+pub trait Mergeable {
   // Adds whatever this one lacks.
-  add_all(edit self, other: Self) uses nothing
+  merge(edit self, other: Self) uses nothing
 }
