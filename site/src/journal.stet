@@ -15,31 +15,22 @@ pub helper journal<T: Mergeable + Json + Equal + Copy + Owned>(
 
   pub live value = merged(reader.value, @unsaved)
 
-  // Whether the latest addition couldn't be saved. If so, it's saved after the next that can be.
-  pub var has_failed = false
-
   // This is the same as `value`, unless the tab has missed another's save, as a frozen one may.
   pub fn newest() -> T {
     reader.read_again()
     @value
   }
 
-  // `make_addition` runs on the newest value, which gives its result, and then on an empty one,
-  // which gives just what it adds. If it fails, nothing changes.
-  pub fn add<R: Owned, E>(make_addition: pure fn(edit T) -> R fails E) -> R fails E {
-    var whole = newest(), addition = empty
-    outcome = make_addition(edit whole)
-    _ = make_addition(edit addition)
-
+  // Returns whether the addition was saved. If not, it waits, and is saved after the next that is.
+  pub fn add(addition: T) -> Bool {
     // The addition goes by itself, since there may be room for it and not for all that's waiting.
-    @has_failed = not save(addition)
-    if @has_failed {
+    if not save(addition) {
       @unsaved.merge(addition)
-    } else if @unsaved != empty and save(@unsaved) {
-      @unsaved = empty
+      return false
     }
 
-    outcome
+    if @unsaved != empty and save(@unsaved) { @unsaved = empty }
+    true
   }
 
   fn save(additions: T) -> Bool {

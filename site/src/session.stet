@@ -5,7 +5,8 @@ import ./journal { journal }
 import ./sound
 import ./rules/bill { Bill }
 import ./rules/case { Case, last_case_number }
-import ./rules/casebook { Casebook, SeenBefore }
+import ./rules/casebook { Casebook }
+import ./rules/counting { Viewing, addition_for }
 import ./rules/fresh { fresh_number }
 import ./rules/progress { Progress }
 import ./rules/verdict { Answer, examine }
@@ -52,9 +53,8 @@ fn linked_number() -> Int? {
 pub fn choose_bill(chosen: Bill) { @progress = Progress(Case(chosen, @case.number)) }
 
 pub fn raise_curtain() {
-  (shown, book) = (@case, @casebook)
-  is_first_viewing = @saved_viewings.add(viewings => viewings.add(shown, book))
-  @progress.raise_curtain(is_first_viewing)
+  @progress.raise_curtain(Viewing(@case, @saved_viewings.newest(), @casebook))
+  _ = @saved_viewings.add(Viewings.of(@case))
 
   // If a link stayed in the address, a reload would show the same farce again.
   router.replace("?")
@@ -88,13 +88,10 @@ pub fn testify(answer: Answer) {
 }
 
 fn close_case() {
-  (shown, results) = (@case, @findings)
-  is_first_viewing = @progress.is_first_viewing
-  @filing = {
-    @saved_casebook.add(book => book.add(shown, is_first_viewing, results))
-    if @saved_casebook.has_failed { :unsaved } else { :saved }
-  } catch SeenBefore(_) {
-    :seen_before
+  viewing = @progress.viewing else panic("the curtain has risen")
+  @filing = match addition_for(viewing, @findings, @saved_casebook.newest()) {
+    some(addition) => if @saved_casebook.add(addition) { :saved } else { :unsaved }
+    none => :seen_before
   }
 
   change_scene()

@@ -24,14 +24,13 @@ data Entry {
 fn Entry.case(self) -> Case { Case(@bill, @case_number) }
 
 pub type Casebook { entries: List<Entry> }
-pub type SeenBefore {}
 
 Mark is Json
 Entry is Json
 pub Casebook is Json
 
 pub fn Casebook.new() -> Casebook {
-  // With the claims on `add`, these fix what the record says after any run of cases.
+  // With the claims on `of` and `merge`, these fix what the record says after any run of cases.
   claim every case: Case { not result.has(case) }
 
   claim every treatment: Treatment {
@@ -45,6 +44,51 @@ pub fn Casebook.new() -> Casebook {
   claim result.case_count() == 0 and result.older_case_count() == 0 and result.misses().is_empty()
 
   Casebook { entries: [] }
+}
+
+// A record of just one statement, to be merged into the witness's. counting.stet says when it is.
+pub fn Casebook.of(case: Case, findings: [Finding]) -> Casebook {
+  claim every other: Case { result.has(other) == (other == case) }
+
+  // Each of its answers is counted once.
+  claim every treatment: Treatment {
+    every verdict: Verdict {
+      result.count(treatment, verdict)
+        == findings.count(it => it.treatment == treatment and it.verdict == verdict)
+    }
+  }
+
+  // Each answer that was sworn to is also counted under how the witness said that they knew.
+  claim every source: Source {
+    every verdict: Verdict {
+      result.count_sworn(source, verdict) == findings.count(
+        it => it.answer.source == source and it.verdict == verdict and verdict != :guess
+      )
+    }
+  }
+
+  // Every wrong pick on a detail that she changed is a miss, whether it was guessed or sworn to.
+  spec missed = findings.filter(it => it.treatment == :changed and it.landing != :truth)
+  claim result.misses() == missed.map(it => Miss {
+    lineup_size: it.question.choices.size,
+    is_her_version: it.landing == :her_version,
+  })
+
+  // The new case never passes for an older one, even if it's nothing but guesses.
+  claim result.case_count() == 1 and result.older_case_count() == 0
+
+  marks = findings
+    .filter(it => it.verdict != :guess)
+    .map(it => Mark { treatment: it.treatment, verdict: it.verdict, source: it.answer.source })
+  guesses = findings.filter(it => it.verdict == :guess).map(it => it.treatment)
+  misses = findings.filter(it => it.treatment == :changed and it.landing != :truth).map(it => Miss {
+    lineup_size: it.question.choices.size,
+    is_her_version: it.landing == :her_version,
+  })
+
+  Casebook {
+    entries: [Entry { bill: case.bill, case_number: case.number, marks, guesses, misses }],
+  }
 }
 
 pub fn Casebook.case_count(self) -> Int { @entries.size }
@@ -61,61 +105,9 @@ pub fn Casebook.cases(self) -> List<Case> {
   @entries.map(entry => entry.case())
 }
 
-pub fn Casebook.add(edit self, case: Case, is_first_viewing: Bool, findings: [Finding]) {
-  // Only the first try at a case counts, since by the second the witness knows what to look for.
-  claim succeeds == (is_first_viewing and not (old self).has(case))
-  claim if succeeds { @has(case) } else { identical(self, old self) }
-
-  // A first try adds each of its answers to the record once, and loses nothing that was there.
-  claim if succeeds {
-    every treatment: Treatment {
-      every verdict: Verdict {
-        added = findings.count(it => it.treatment == treatment and it.verdict == verdict)
-        @count(treatment, verdict) == (old self).count(treatment, verdict) + added
-      }
-    }
-  }
-
-  // Each answer that was sworn to is also counted under how the witness said that they knew.
-  claim if succeeds {
-    every source: Source {
-      every verdict: Verdict {
-        added = findings.count(
-          it => it.answer.source == source and it.verdict == verdict and verdict != :guess
-        )
-        @count_sworn(source, verdict) == (old self).count_sworn(source, verdict) + added
-      }
-    }
-  }
-
-  // Every wrong pick on a detail that she changed is a miss, whether it was guessed or sworn to.
-  claim if succeeds {
-    missed = findings.filter(it => it.treatment == :changed and it.landing != :truth)
-    @misses()
-      == (old self).misses() + missed.map(it => Miss {
-        lineup_size: it.question.choices.size,
-        is_her_version: it.landing == :her_version,
-      })
-  }
-
-  // The new case never passes for an older one, even if it's nothing but guesses.
-  claim if succeeds { @case_count() == (old self).case_count() + 1 }
-  claim @older_case_count() == (old self).older_case_count()
-
-  // No other case is marked as tried, or is forgotten.
-  claim every other: Case { other == case or @has(other) == (old self).has(other) }
-
-  if not is_first_viewing or @has(case) { fail SeenBefore {} }
-  marks = findings
-    .filter(it => it.verdict != :guess)
-    .map(it => Mark { treatment: it.treatment, verdict: it.verdict, source: it.answer.source })
-  guesses = findings.filter(it => it.verdict == :guess).map(it => it.treatment)
-  misses = findings.filter(it => it.treatment == :changed and it.landing != :truth).map(it => Miss {
-    lineup_size: it.question.choices.size,
-    is_her_version: it.landing == :her_version,
-  })
-
-  @entries.push(Entry { bill: case.bill, case_number: case.number, marks, guesses, misses })
+// Whether no case is in both records.
+pub spec fn Casebook.is_apart_from(self, other: Casebook) -> Bool {
+  every entry in other.entries { not @has(entry.case()) }
 }
 
 pub Casebook is Mergeable {
@@ -131,6 +123,37 @@ pub Casebook is Mergeable {
 
     claim @case_count()
       == (old self).case_count() + other.entries.count(entry => not (old self).has(entry.case()))
+
+    claim every case: Case { @has(case) == ((old self).has(case) or other.has(case)) }
+
+    // If all of the other's cases are new, every figure is the two records' added together.
+    spec are_new = (old self).is_apart_from(other)
+    claim if are_new {
+      every treatment: Treatment {
+        every verdict: Verdict {
+          @count(treatment, verdict)
+            == (old self).count(treatment, verdict) + other.count(treatment, verdict)
+        }
+      }
+    }
+
+    claim if are_new {
+      every source: Source {
+        every verdict: Verdict {
+          @count_sworn(source, verdict)
+            == (old self).count_sworn(source, verdict) + other.count_sworn(source, verdict)
+        }
+      }
+    }
+
+    claim if are_new { @misses() == (old self).misses() + other.misses() }
+    claim if are_new {
+      @case_count() == (old self).case_count() + other.case_count()
+    }
+
+    claim if are_new {
+      @older_case_count() == (old self).older_case_count() + other.older_case_count()
+    }
 
     missing = other.entries.filter(entry => not @has(entry.case()))
     @entries.append(missing)

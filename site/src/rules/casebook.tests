@@ -33,8 +33,7 @@ test "an older page can read a new record, and takes no guess for a sworn answer
   inquiry = Inquiry(case)
   answers =
     List.filled_by(6, i => Answer { choice: inquiry.questions[i].truth, source: sources[i] })
-  var book = Casebook()
-  book.add(case, true, examine(inquiry, answers))
+  book = Casebook.of(case, examine(inquiry, answers))
   saved = json.decode<OldCasebook>(json.encode(book))
   expect saved.entries[0].marks.size == sources.count(source => source != :guessed)
 }

@@ -1,6 +1,7 @@
 // How far a witness has got with one case. Only the steps here can move them on, so no screen can
 // leave a phase out, or have their answers judged against another play.
 import ./case { Case }
+import ./counting { Viewing }
 import ./inquiry { Inquiry, is_cut_from }
 import ./verdict { Answer }
 
@@ -13,13 +14,14 @@ pub type Progress {
   pub readonly case: Case,
   pub readonly inquiry: Inquiry,
   pub readonly phase: Phase = :playbill,
-  // This is settled as the curtain rises, so it doesn't matter which tab finishes first.
-  pub readonly is_first_viewing: Bool = false,
+  pub readonly viewing: Viewing? = none,
   pub readonly replies: Int = 0,
   // Whether the witness made their excuses while she still had remarks to make.
   has_cut_her_short: Bool = false,
   pub readonly answers: List<Answer> = [],
 }
+  // From the curtain on, the witness has a viewing, and it's of this case.
+  claim if @phase == :playbill { @viewing is none } else { @viewing?.case == @case }
   // Nobody meets the constable with a retelling that has a remark which they didn't hear.
   claim if @phase is :playbill | :show { @replies == 0 }
   claim if @phase is :interview | :report {
@@ -39,12 +41,12 @@ pub fn Progress.new(case: Case) -> Progress {
   Progress { case, inquiry: Inquiry(case) }
 }
 
-pub fn Progress.raise_curtain(edit self, is_first_viewing: Bool) {
-  require @phase == :playbill
-  claim identical(self, Progress { ..old self, phase: :show, is_first_viewing })
+pub fn Progress.raise_curtain(edit self, viewing: Viewing) {
+  require @phase == :playbill and viewing.case == @case
+  claim identical(self, Progress { ..old self, phase: :show, viewing })
 
   @phase = :show
-  @is_first_viewing = is_first_viewing
+  @viewing = viewing
 }
 
 pub fn Progress.lower_curtain(edit self) {

@@ -1,13 +1,12 @@
+import ./casebook { Casebook }
 import ./verdict { examine, tally }
+import ./viewings { Viewings }
 
-test "a witness can get through any case, one phase at a time" (
-  case: Case,
-  is_first_viewing: Bool,
-) {
-  var progress = Progress(case)
-  inquiry = Inquiry(case)
+test "a witness can get through any case, one phase at a time" (viewing: Viewing) {
+  var progress = Progress(viewing.case)
+  inquiry = Inquiry(viewing.case)
   expect progress.inquiry == inquiry
-  progress.raise_curtain(is_first_viewing)
+  progress.raise_curtain(viewing)
   progress.lower_curtain()
 
   // She has a greeting and a goodbye, as well as her pairs of remarks.
@@ -21,13 +20,13 @@ test "a witness can get through any case, one phase at a time" (
     progress.testify(Answer { choice: question.truth, source: :seen })
   }
 
-  expect progress.phase == :report and progress.is_first_viewing == is_first_viewing
+  expect progress.phase == :report and progress.viewing == viewing
 }
 
 // She's left after this many replies, or just before her goodbye if that comes first.
 fn leave_early(case: Case, replies: Int) -> Progress {
   var progress = Progress(case)
-  progress.raise_curtain(true)
+  progress.raise_curtain(Viewing(case, Viewings(), Casebook()))
   progress.lower_curtain()
   for _ in 0..min(replies, progress.inquiry.retelling.size.ceil_div(2)) { progress.reply() }
   progress.make_excuses()
