@@ -1,36 +1,14 @@
 // The case in hand, and how far the player has got with it.
 import router
-import storage
-import ./journal { journal }
-import ./sound
 import ./rules/bill { Bill }
 import ./rules/case { Case, last_case_number }
-import ./rules/casebook { Casebook }
-import ./rules/counting { Viewing, addition_for }
-import ./rules/fresh { fresh_number }
 import ./rules/progress { Progress }
 import ./rules/verdict { Answer, examine }
-import ./rules/viewings { Viewings }
+import ./saving/history { Filing }
+import ./sound
 
-pub type Filing = saved | unsaved | seen_before
-
-live casebook_reader = storage.slot("casebook", Casebook())
-live casebook_writer = storage.slot("casebook", Casebook(), shows_notice: false)
-live saved_casebook = journal(@casebook_reader, @casebook_writer, Casebook())
-pub live casebook = @saved_casebook.value
-
-// This has its own key, so that a damaged record doesn't make every case new again. It's saved as
-// the curtain rises, when a notice that storage is full could cover the stage.
-live viewings_reader = storage.slot("viewings", Viewings())
-live viewings_writer = storage.slot("viewings", Viewings(), shows_notice: false)
-live saved_viewings = journal(@viewings_reader, @viewings_writer, Viewings())
-
-var progress = Progress(
-  Case(
-    linked_bill() else Bill.matinee,
-    linked_number() else fresh_number(@saved_viewings.value, @casebook),
-  )
-)
+var progress =
+  Progress(Case(linked_bill() else Bill.matinee, linked_number() else history.first_number()))
 
 pub live case = @progress.case
 pub live inquiry = @progress.inquiry
@@ -53,8 +31,7 @@ fn linked_number() -> Int? {
 pub fn choose_bill(chosen: Bill) { @progress = Progress(Case(chosen, @case.number)) }
 
 pub fn raise_curtain() {
-  @progress.raise_curtain(Viewing(@case, @saved_viewings.newest(), @casebook))
-  _ = @saved_viewings.add(Viewings.of(@case))
+  @progress.raise_curtain(history.note_viewing(@case))
 
   // If a link stayed in the address, a reload would show the same farce again.
   router.replace("?")
@@ -89,18 +66,13 @@ pub fn testify(answer: Answer) {
 
 fn close_case() {
   viewing = @progress.viewing else panic("the curtain has risen")
-  @filing = match addition_for(viewing, @findings, @saved_casebook.newest()) {
-    some(addition) => if @saved_casebook.add(addition) { :saved } else { :unsaved }
-    none => :seen_before
-  }
-
+  @filing = history.file_statement(viewing, @findings)
   change_scene()
 }
 
 // Nobody can unsee a show, so leaving a case always leads to a fresh one.
 pub fn open_new_case() {
-  number = fresh_number(@saved_viewings.newest(), @saved_casebook.newest())
-  @progress = Progress(Case(@case.bill, number))
+  @progress = Progress(Case(@case.bill, history.next_number()))
   change_scene()
 }
 

@@ -4,6 +4,7 @@ import widgets/dialog
 import ../art/theater { Theater }
 import ../motion/poster { poster }
 import ../rules/bill { Bill }
+import ../saving/history
 import ../session
 import ./record { Record }
 
@@ -35,7 +36,7 @@ pub view Playbill() {
       <button class="primary big" autofocus on.click={session.raise_curtain()}>
         "Raise the curtain"
       </button>
-      if session.casebook.case_count() > 0 {
+      if history.casebook.case_count() > 0 {
         <button class="big" aria-haspopup="dialog" on.click={@is_record_open = true}>
           "Your record"
         </button>
@@ -54,7 +55,7 @@ pub view Playbill() {
       <button class="close" on.click={@is_record_open = false}>
         <Icon name={icons.x}/>"Close"
       </button>
-      <Record casebook={session.casebook}/>
+      <Record casebook={history.casebook}/>
     </dialog.Dialog>
   }
 }

@@ -3,7 +3,7 @@ import ../rules/casebook { Casebook }
 import ../rules/inquiry { Treatment }
 import ../rules/luck { Miss, her_version_count, is_beyond_luck, tenths_by_luck }
 import ../rules/verdict { Source, Verdict }
-import ../session { Filing }
+import ../saving/history { Filing }
 
 table heading(treatment: Treatment) -> Str {
   :changed  => "When she changed a detail"

@@ -4,6 +4,7 @@ import ./invitation { Invitation }
 import ./record { Record }
 import ./encore { Encore }
 import ../rules/verdict { Tally, Verdict, tally }
+import ../saving/history
 import ../session
 import ./comparison { Comparison }
 
@@ -68,7 +69,7 @@ pub view Report() {
       <Invitation/>
     </div>
     <Encore play={session.inquiry.play}/>
-    <Record casebook={session.casebook} filing={session.filing}/>
+    <Record casebook={history.casebook} filing={session.filing}/>
   </section>
 }
 
