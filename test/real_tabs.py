@@ -1,5 +1,5 @@
 #!/usr/bin/env python3
-"""Plays the built site in real tabs, with real storage, and stand-ins for speech and copying."""
+"""Plays the built site in real tabs, with real storage, and stand-ins for sound and copying."""
 import json
 import sys
 
@@ -10,6 +10,12 @@ from chromium import Tab, open_browser
 VOICE = """
   speechSynthesis.speak = () => { sessionStorage.voice = "speaking" };
   speechSynthesis.cancel = () => { sessionStorage.voice = "silent" };
+"""
+
+NOTE_COUNTER = """
+  window.notes = 0;
+  OscillatorNode.prototype.start = () => notes++;
+  OscillatorNode.prototype.stop = () => {};
 """
 
 NO_COPYING = """
@@ -51,6 +57,14 @@ def she_stops_when_the_tab_goes_elsewhere(browser):
     tab = listen_to_her(browser)
     tab.visit("?case=3")
     assert tab.run("sessionStorage.voice") == "silent"
+
+
+def a_chirp_says_that_the_sound_has_come_on(browser):
+    tab = Tab(browser, NOTE_COUNTER)
+    tab.visit()
+    for notes in [1, 1, 2]:
+        tab.press("Sound")
+        assert tab.run("notes") == notes
 
 
 def fill_storage(tab, room=0):
@@ -143,6 +157,7 @@ for check in [
     she_stops_when_another_tab_turns_the_sound_off,
     she_stops_at_a_reload,
     she_stops_when_the_tab_goes_elsewhere,
+    a_chirp_says_that_the_sound_has_come_on,
     the_link_is_shown_if_the_browser_refuses_to_copy_it,
 ]:
     with open_browser() as browser:

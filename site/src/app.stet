@@ -10,8 +10,9 @@ import ./screens/playbill { Playbill }
 import ./screens/report { Report }
 import ./screens/show { Show }
 import ./session
-import ./sound
-import ./voice { BrowserVoice, Voice }
+import ./sound/setting
+import ./sound/voice { BrowserVoice, Voice }
+import ./sound/whistles
 
 with Voice = BrowserVoice {}
 
@@ -30,14 +31,7 @@ view Page() {
         if session.phase != :playbill {
           <button class="ghost small" on.click={session.open_new_case()}>"Start over"</button>
         }
-        <button
-          class="ghost small"
-          aria-label="Sound"
-          aria-pressed={sound.is_on}
-          on.click={sound.toggle()}
-        >
-          <Icon name={if sound.is_on { icons.volume_2 } else { icons.volume_x }}/>"Sound"
-        </button>
+        <SoundButton/>
       </div>
     </header>
     <main>
@@ -66,4 +60,20 @@ view Step(phase: Phase, label: Str) {
   <li aria-current={if session.phase == phase { "step" } else { "false" }}>
     {label}
   </li>
+}
+
+view SoundButton() {
+  fn toggle() {
+    setting.toggle_sound()
+    whistles.chirp()
+  }
+
+  <button
+    class="ghost small"
+    aria-label="Sound"
+    aria-pressed={setting.is_sound_on}
+    on.click={toggle()}
+  >
+    <Icon name={if setting.is_sound_on { icons.volume_2 } else { icons.volume_x }}/>"Sound"
+  </button>
 }

@@ -5,7 +5,8 @@ import ./rules/case { Case, last_case_number }
 import ./rules/progress { Progress }
 import ./rules/verdict { Answer, examine }
 import ./saving/history { Filing }
-import ./sound
+import ./sound/speech
+import ./sound/whistles
 
 var progress =
   Progress(Case(linked_bill() else Bill.matinee, linked_number() else history.first_number()))
@@ -35,7 +36,7 @@ pub fn raise_curtain() {
 
   // If a link stayed in the address, a reload would show the same farce again.
   router.replace("?")
-  sound.ring_up_curtain()
+  whistles.ring_up_curtain()
   change_scene()
 }
 
@@ -51,7 +52,7 @@ pub fn reply() {
 
 pub fn make_excuses() {
   // She doesn't go on talking over the constable.
-  claim sound.hush called
+  claim speech.hush called
 
   @progress.make_excuses()
   change_scene()
@@ -77,6 +78,6 @@ pub fn open_new_case() {
 }
 
 fn change_scene() {
-  sound.hush()
+  speech.hush()
   Window.scroll("html", 0, 0)
 }

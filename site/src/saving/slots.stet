@@ -1,4 +1,4 @@
-// What the page stores in the browser.
+// Everything that the page stores in the browser. No other file uses `storage`.
 //
 // Once a `storage.slot` has failed to save, it's stuck: it stops following other tabs, and its
 // `change` may never save again. So each key has two slots. The reader never saves, and so never
@@ -13,7 +13,10 @@ import ../rules/viewings { Viewings }
 pub helper slot_pair<T: Json + Copy + Owned>(reader: storage.slot<T>, writer: storage.slot<T>) {
   pub live value = reader.value
 
-  // This brings `value` up to date, if the tab has missed another's save, as a frozen one may.
+  // The same, but none in place of the default.
+  pub live found = reader.found
+
+  // `value` follows a save only a moment later, and a frozen tab may miss another's altogether.
   pub fn read_again() { reader.read_again() }
 
   // Returns whether it was saved.
@@ -33,3 +36,10 @@ pub live casebook = slot_pair(@casebook_reader, @casebook_writer)
 live viewings_reader = storage.slot("viewings", Viewings())
 live viewings_writer = storage.slot("viewings", Viewings(), shows_notice: false)
 pub live viewings = slot_pair(@viewings_reader, @viewings_writer)
+
+live sound_reader = storage.slot("sound", false)
+live sound_writer = storage.slot("sound", false)
+pub live sound = slot_pair(@sound_reader, @sound_writer)
+
+// This leaves the default, and works even when storage is full.
+pub fn erase_sound() { _ = Storage.set(:local, "sound", none) }

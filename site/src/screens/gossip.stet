@@ -4,7 +4,8 @@ import ../rules/inquiry { Inquiry }
 import ../rules/progress { remarks_per_speech }
 import ../rules/wording { gossip }
 import ../session
-import ../sound
+import ../sound/setting
+import ../sound/speech { speak }
 
 const greeting =
   "Ooh, wasn’t that a carry-on? I was in the front row, dear, and I never miss a thing."
@@ -29,9 +30,9 @@ pub view Gossip() {
   live speeches = speeches_for(session.inquiry)
 
   task read_aloud {
-    restart on @latest, sound.is_on
+    restart on @latest, setting.is_sound_on
 
-    sound.speak(@speeches[@latest])
+    speak(@speeches[@latest])
   }
 
   // This takes a moment, so that a double click can't skip something that the player will be held

@@ -6,7 +6,7 @@ import ../motion/frame { as_seen }
 import ../motion/timing { split_clock }
 import ../rules/wording { narrate }
 import ../session
-import ../sound
+import ../sound/whistles
 
 // How long the curtains take to open or close, in beats.
 const curtain_time = 0.5
@@ -40,7 +40,7 @@ pub view Show() {
   task accompany {
     run while @frame.shout is not none
 
-    sound.accompany(@beat.event)
+    whistles.accompany(@beat.event)
   }
 
   <section class="show" aria-label="The show">

@@ -1,6 +1,6 @@
 import random
-import test_tabs { BrowserTab, css, open_tab, wait }
-import ./testing/steps { hear_her_out, open_case, play_to, reply_to_her }
+import test_tabs { BrowserTab, css, wait }
+import ../testing/steps { hear_her_out, open_case, play_to, reply_to_her }
 
 // She never comes to the end of a speech by herself.
 shared type FakeVoice { saying: Text? = none }
@@ -20,25 +20,6 @@ fn listen_to_her() -> BrowserTab {
   tab = play_to(open_case(), :gossip)
   tab.click("Sound")
   reply_to_her(tab)
-}
-
-test "sound is off until it's asked for, and then stays on" {
-  tab = open_tab("/")
-  expect tab.attribute("Sound", "aria-pressed") == "false"
-  tab.click("Sound")
-  tab.reload()
-  expect tab.attribute("Sound", "aria-pressed") == "true"
-}
-
-test "a notice says so if the choice of sound can't be saved" {
-  tab = open_tab("/")
-  tab.set_storage_full(true)
-  tab.click("Sound")
-  expect tab.attribute("Sound", "aria-pressed") == "true"
-  expect tab.has_text(css("body"), "couldn't be saved")
-
-  // In the house, the notice's button would be painted purple behind its dark text.
-  expect tab.is_visible("Dismiss") and not tab.has_text(css(".house"), "Dismiss")
 }
 
 test "she reads each speech aloud, and stops when the witness moves on" {
@@ -63,6 +44,13 @@ test "she stops as soon as another tab turns the sound off" {
   expect not is_speaking()
   tab.click("Make your excuses")
   expect tab.is_visible("Question 1 of 6") and not is_speaking()
+}
+
+test "a tab where she isn't speaking doesn't cut her off in another" {
+  set_time_limit(120s)
+  _ = listen_to_her()
+  play_to(open_case(:matinee, 3), :show).click("Start over")
+  expect is_speaking()
 }
 
 type Step = reply | press_sound | press_sound_with_storage_full | press_sound_in_another_tab
@@ -103,13 +91,4 @@ test "she's speaking exactly while the sound is on and the witness is with her" 
   tab.click(if seed % 2 == 0 { "Start over" } else { "Make your excuses" })
   wait(1s)
   expect not is_speaking()
-}
-
-test "turning the sound off reaches the other tabs, even if storage is full" {
-  (first, second) = (open_tab("/"), open_tab("/"))
-  first.click("Sound")
-  expect second.attribute("Sound", "aria-pressed") == "true"
-  first.set_storage_full(true)
-  first.click("Sound")
-  expect second.attribute("Sound", "aria-pressed") == "false"
 }

@@ -1,17 +1,7 @@
-// Slide-whistle effects for the gags, and a voice for the bystander. The game needs neither.
+// Slide-whistle effects for the gags. The game doesn't need them.
 import browser
-import storage
-import ./rules/event { Event }
-import ./voice { Voice }
-
-live setting = storage.slot("sound", false)
-pub live is_on = @setting.value
-
-// Once a slot has failed to save, it stops following other tabs until it's set again.
-live reader = storage.slot("sound", false, on.outside_change: follow_other_tab())
-
-// Whether this tab has given her words, and hasn't stopped her since.
-var may_be_speaking = false
+import ../rules/event { Event }
+import ./setting
 
 // A browser allows sound only after a click or a key press, so this is made for the first note.
 var audio: AudioContext? = none
@@ -42,17 +32,8 @@ fn whistle_for(event: Event) -> Whistle {
   }
 }
 
-pub fn toggle() {
-  @setting.set(not @is_on)
-
-  // Off is the default, so it can reach the other tabs even if there's no room to save it.
-  if @setting.has_failed and not @is_on { _ = Storage.set(:local, "sound", none) }
-  blow(Whistle { from: 520.0, to: 780.0, seconds: 0.14 })
-}
-
-fn follow_other_tab() {
-  if @setting.has_failed { @setting.set(@reader.value) }
-}
+// This lets the player hear that Sound has come on.
+pub fn chirp() { blow(Whistle { from: 520.0, to: 780.0, seconds: 0.14 }) }
 
 pub fn accompany(event: Event) { blow(whistle_for(event)) }
 
@@ -62,7 +43,7 @@ pub fn ring_up_curtain() {
 }
 
 fn blow(whistle: Whistle) {
-  if not @is_on { return }
+  if not setting.is_sound_on { return }
   if @audio is none and window.supports("AudioContext") { @audio = AudioContext() }
   context = @audio else return
   for note in 0..whistle.times {
@@ -78,31 +59,5 @@ fn blow(whistle: Whistle) {
     volume.connect(context.destination)
     tone.start(start)
     tone.stop(end)
-  }
-}
-
-pub fn speak(words: Str) {
-  if not @is_on { return }
-  hush()
-  Voice.say(words)
-  @may_be_speaking = true
-}
-
-pub fn hush() {
-  if @may_be_speaking { Voice.stop() }
-  @may_be_speaking = false
-}
-
-task hush_when_off {
-  run while not @is_on
-
-  hush()
-}
-
-// A browser may go on with a speech after its page has gone.
-task hush_when_gone {
-  loop {
-    await Window.wait_for(["pagehide"])
-    hush()
   }
 }
