@@ -2,7 +2,8 @@
 import router
 import ./rules/bill { Bill }
 import ./rules/case { Case, last_case_number }
-import ./rules/progress { Progress }
+import ./rules/progress { Account, Progress }
+import ./rules/question { Question }
 import ./rules/verdict { Answer, examine }
 import ./saving/history { Filing }
 import ./sound/speech
@@ -58,7 +59,7 @@ pub fn make_excuses() {
   change_scene()
 }
 
-pub fn left_before(beat: Int) -> Bool { @progress.left_before(beat) }
+pub fn account_of(question: Question) -> Account { @progress.account_of(question) }
 
 pub fn testify(answer: Answer) {
   @progress.testify(answer)

@@ -3,6 +3,8 @@
 import ./case { Case }
 import ./counting { Viewing }
 import ./inquiry { Inquiry, is_cut_from }
+import ./question { Question }
+import ./retelling { Remark }
 import ./verdict { Answer }
 
 pub type Phase = playbill | show | gossip | interview | report
@@ -95,9 +97,26 @@ pub fn Progress.make_excuses(edit self) {
   @phase = :interview
 }
 
-// Whether the witness made their excuses before her story reached this moment.
-pub fn Progress.left_before(self, beat: Int) -> Bool {
-  @has_cut_her_short and @inquiry.retelling.all(remark => remark.beat < beat)
+// What the bystander did with one moment. The record counts both of the last two as left out.
+pub type Account = changed(Remark) | repeated(Remark) | skipped | unreached
+
+pub fn Progress.account_of(self, question: Question) -> Account {
+  // The replay agrees with the record, and quotes the remark that the answer was judged against.
+  spec treatment = @inquiry.treatment_of(question)
+  claim match result {
+    :changed(remark) => treatment == :changed and @inquiry.remark_on(question.beat) == remark
+    :repeated(remark) => treatment == :repeated and @inquiry.remark_on(question.beat) == remark
+    :skipped => treatment == :left_out
+    :unreached => treatment == :left_out and @has_cut_her_short
+  }
+
+  if @inquiry.remark_on(question.beat) is some(remark) {
+    return if remark.twist is none { :repeated(remark) } else { :changed(remark) }
+  }
+
+  // If the witness left before she reached a moment, she can't be said to have skipped it.
+  has_gone_past = @inquiry.retelling.any(remark => remark.beat > question.beat)
+  if @has_cut_her_short and not has_gone_past { :unreached } else { :skipped }
 }
 
 pub fn Progress.testify(edit self, answer: Answer) {

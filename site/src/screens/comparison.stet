@@ -5,7 +5,7 @@ import ../frames { each_frame }
 import ../motion/evidence { freeze_time, restage, with_ring }
 import ../motion/frame { Frame, as_seen }
 import ../rules/event { Role }
-import ../rules/inquiry { Treatment }
+import ../rules/progress { Account }
 import ../rules/troupe { Detail }
 import ../rules/verdict { Finding, Landing, Source }
 import ../rules/wording { Sentence, ask, gossip, narrate }
@@ -14,35 +14,25 @@ import ../session
 // This is slower than any show.
 const beat_seconds = 3.4
 
-table explanation(landing: Landing, source: Source, treatment: Treatment) -> Str {
-  :her_version | :seen    | _         => "A planted memory. She made that up, and you say you saw it with your own eyes."
-  :her_version | :heard   | _         => "A planted memory. You took her word for it, though you knew it was hearsay."
-  :elsewhere   | :seen    | :left_out => "An ordinary lapse. That isn’t what happened, and she skipped this moment."
-  :elsewhere   | :heard   | :left_out => "An ordinary lapse. You put it down to hearsay, but she skipped this moment."
-  :elsewhere   | :seen    | _         => "An ordinary lapse. That isn’t what happened, and it isn’t her version either."
-  :elsewhere   | :heard   | _         => "An ordinary lapse. You put it down to hearsay, but that isn’t her version."
-  :truth       | :seen    | :changed  => "Right. She told you otherwise, and you trusted your own eyes."
-  :truth       | :seen    | :repeated => "Right, and this time so was she."
-  :truth       | :seen    | :left_out => "Right, and all your own work."
-  :truth       | :heard   | :changed  => "Right, though you put it down to hearsay. She told it differently."
-  :truth       | :heard   | :repeated => "Right. You did hear it, and it was there on the stage as well."
-  :truth       | :heard   | :left_out => "Right, though you put it down to hearsay. She skipped this moment."
-  :truth       | :guessed | _         => "A lucky guess."
-  :her_version | :guessed | _         => "A guess, and it landed on her version."
-  :elsewhere   | :guessed | _         => "A guess, and wide of the mark."
-}
-
-// If the witness left before she reached a moment, she can't be said to have skipped it.
-fn ruling(finding: Finding, had_left: Bool) -> Str {
-  match (had_left, finding.landing, finding.answer.source) {
-    (true, :elsewhere, :seen) =>
-      "An ordinary lapse. That isn’t what happened, and she never got to this moment."
-    (true, :elsewhere, :heard) =>
-      "An ordinary lapse. You put it down to hearsay, but she never got to this moment."
-    (true, :truth, :heard) =>
-      "Right, though you put it down to hearsay. She never got to this moment."
-    else => explanation(finding.landing, finding.answer.source, finding.treatment)
-  }
+table ruling(landing: Landing, source: Source, account: Account) -> Str {
+  :her_version | :seen    | _                      => "A planted memory. She made that up, and you say you saw it with your own eyes."
+  :her_version | :heard   | _                      => "A planted memory. You took her word for it, though you knew it was hearsay."
+  :elsewhere   | :seen    | :skipped               => "An ordinary lapse. That isn’t what happened, and she skipped this moment."
+  :elsewhere   | :heard   | :skipped               => "An ordinary lapse. You put it down to hearsay, but she skipped this moment."
+  :elsewhere   | :seen    | :unreached             => "An ordinary lapse. That isn’t what happened, and she never got to this moment."
+  :elsewhere   | :heard   | :unreached             => "An ordinary lapse. You put it down to hearsay, but she never got to this moment."
+  :elsewhere   | :seen    | _                      => "An ordinary lapse. That isn’t what happened, and it isn’t her version either."
+  :elsewhere   | :heard   | _                      => "An ordinary lapse. You put it down to hearsay, but that isn’t her version."
+  :truth       | :seen    | :changed(_)            => "Right. She told you otherwise, and you trusted your own eyes."
+  :truth       | :seen    | :repeated(_)           => "Right, and this time so was she."
+  :truth       | :seen    | :skipped or :unreached => "Right, and all your own work."
+  :truth       | :heard   | :changed(_)            => "Right, though you put it down to hearsay. She told it differently."
+  :truth       | :heard   | :repeated(_)           => "Right. You did hear it, and it was there on the stage as well."
+  :truth       | :heard   | :skipped               => "Right, though you put it down to hearsay. She skipped this moment."
+  :truth       | :heard   | :unreached             => "Right, though you put it down to hearsay. She never got to this moment."
+  :truth       | :guessed | _                      => "A lucky guess."
+  :her_version | :guessed | _                      => "A guess, and it landed on her version."
+  :elsewhere   | :guessed | _                      => "A guess, and wide of the mark."
 }
 
 table avowal(source: Source) -> Str {
@@ -57,6 +47,7 @@ pub view Comparison(finding: Finding) {
   live play = session.inquiry.play
   live question = finding.question
   live answer = finding.answer
+  live account = session.account_of(@question)
   live end = freeze_time(@play.beats[@question.beat].event, @question.role)
   live is_frozen = @clock >= @end
   live real = as_seen(@play, @question.beat, min(@clock, @end))
@@ -103,8 +94,8 @@ pub view Comparison(finding: Finding) {
         </figcaption>
       </figure>
     </div>
-    <Hearsay finding={finding}/>
-    <p class="ruling">{ruling(finding, session.left_before(@question.beat))}</p>
+    <Hearsay account={@account} role={@question.role}/>
+    <p class="ruling">{ruling(finding.landing, @answer.source, @account)}</p>
   </article>
 }
 
@@ -114,15 +105,15 @@ view Clip(frame: Frame, detail: Detail, is_frozen: Bool, label: Str) {
   </div>
 }
 
-view Hearsay(finding: Finding) {
-  <div class="hearsay" class.invented={finding.treatment == :changed}>
+view Hearsay(account: Account, role: Role) {
+  <div class="hearsay" class.invented={account is :changed(_)}>
     <b>"What Mrs. Prattle said"</b>
-    if session.inquiry.remark_on(finding.question.beat) is some(remark) {
-      <p><Marked sentence={gossip(session.inquiry.play, remark)} role={finding.question.role}/></p>
-    } else if session.left_before(finding.question.beat) {
-      <p>"Nothing. You made your excuses before she got this far."</p>
-    } else {
-      <p>"Nothing. She left this moment out."</p>
+    match account {
+      :changed(remark) | :repeated(remark) => <p>
+        <Marked sentence={gossip(session.inquiry.play, remark)} role={role}/>
+      </p>
+      :skipped => <p>"Nothing. She left this moment out."</p>
+      :unreached => <p>"Nothing. You made your excuses before she got this far."</p>
     }
   </div>
 }

@@ -5,6 +5,7 @@ import ../rules/event { Event, Role, all_events }
 import ../rules/case { Case }
 import ../rules/inquiry { Inquiry }
 import ../rules/question { prompt }
+import ../rules/retelling { Remark }
 import ../rules/troupe { Prop, Puppet }
 import ../testing/steps { give_answers, open_case, play_to }
 
@@ -90,17 +91,41 @@ test "someone who wants less motion gets the catch as a still picture, at once" 
 }
 
 // Whether a ruling takes it that she gave an account of the moment.
-fn cites_her(ruling: Str) -> Bool {
+fn cites_her(text: Str) -> Bool {
   ["her version", "her word", "She told", "She made", "so was she", "You did hear"].any(
-    words => ruling.contains(words)
+    words => text.contains(words)
   )
 }
 
+// No ruling depends on the remark itself.
+const accounts: List<Account> = [
+  :changed(Remark { beat: 0 }),
+  :repeated(Remark { beat: 0 }),
+  :skipped,
+  :unreached,
+]
+
 test "a ruling cites her account exactly when she gave one, or for a guess, when it landed there" {
-  (landing, source, treatment) = (each(Landing.all), each(Source.all), each(Treatment.all))
+  (landing, source, account) = (each(Landing.all), each(Source.all), each(accounts))
 
   // `examine` proves that only a changed detail has a version of hers to land on.
-  if landing == :her_version and treatment != :changed { return }
-  should_cite = if source == :guessed { landing == :her_version } else { treatment != :left_out }
-  expect cites_her(explanation(landing, source, treatment)) == should_cite
+  if landing == :her_version and account is not :changed(_) { return }
+  should_cite = if source == :guessed {
+    landing == :her_version
+  } else {
+    account is :changed(_) | :repeated(_)
+  }
+
+  expect cites_her(ruling(landing, source, account)) == should_cite
+}
+
+test "a ruling never mistakes a moment that she skipped for one that she didn't reach" {
+  (landing, source, account) = (each(Landing.all), each(Source.all), each(accounts))
+  text = ruling(landing, source, account)
+
+  // A guess, or what was rightly seen, owes nothing to her silence.
+  should_say_why =
+    (landing, source) is (:elsewhere, :seen) | (:elsewhere, :heard) | (:truth, :heard)
+  expect text.contains("skipped") == (should_say_why and account == :skipped)
+  expect text.contains("never got to") == (should_say_why and account == :unreached)
 }
