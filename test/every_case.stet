@@ -2,7 +2,8 @@
 // calls that return, so they wouldn't notice a plot that gets stuck.
 import ../site/src/rules/bill { Bill }
 import ../site/src/rules/case { Case, last_case_number }
-import ../site/src/rules/inquiry { Inquiry, Treatment }
+import ../site/src/rules/inquiry { Inquiry }
+import ../site/src/rules/retelling { Treatment }
 
 fn has_full_lineups(inquiry: Inquiry) -> Bool {
   inquiry.questions.all(

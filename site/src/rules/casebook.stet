@@ -2,9 +2,9 @@
 import json { Json }
 import ./bill { Bill }
 import ./case { Case }
-import ./inquiry { Treatment }
 import ./luck { Miss }
 import ./mergeable { Mergeable }
+import ./retelling { Treatment }
 import ./verdict { Finding, Source, Verdict }
 
 // An older page didn't save how the witness knew.

@@ -1,4 +1,4 @@
-// What the constable may ask.
+// What the constable may ask, and how his questions are chosen.
 import random { Rng }
 import ./directions { plays_role }
 import ./event { Event, Role }
@@ -18,6 +18,17 @@ pub spec fn is_fair(play: Play, question: Question) -> Bool {
     and prompt(play.beats[question.beat].event, question.role) is not none
     and plays_role(question.truth, question.role, play.beats[question.beat].event)
     and question.choices.has(question.truth)
+}
+
+// This also says that no moment is asked about twice.
+pub spec fn asks_in_order(questions: [Question]) -> Bool {
+  every later in 0..questions.size {
+    every earlier in 0..later { questions[earlier].beat < questions[later].beat }
+  }
+}
+
+pub spec fn asks_for_thief(play: Play, question: Question) -> Bool {
+  play.beats.get(question.beat)?.event is some(:steal(_, _)) and question.role == :actor
 }
 
 // The constable's words, for each thing that he ever asks. They name as few details as they can, so
@@ -52,8 +63,31 @@ pub table prompt(event: Event, role: Role) -> Str? {
   _                | _       => none
 }
 
+pub fn choose_questions(play: Play, count: Int, edit rng: Rng) -> List<Question> {
+  claim every question in result { is_fair(play, question) }
+  claim asks_in_order(result)
+  claim result.count(question => asks_for_thief(play, question)) == play.beats.count(is_lit_theft)
+
+  var questions = List<Question>()
+  for beat in 0..play.beats.size {
+    invariant questions.count(question => asks_for_thief(play, question))
+      == play.beats[..beat].count(is_lit_theft)
+
+    if pose(play, beat, edit rng) is some(question) { questions.push(question) }
+  }
+
+  // The theft is never dropped. It stays in the draw, since taking it out would change which
+  // questions an old link asks.
+  while questions.size > count {
+    drawn = rng.below(questions.size)
+    if play.beats[questions[drawn].beat].event is not :steal(_, _) { _ = questions.remove(drawn) }
+  }
+
+  questions
+}
+
 // Returns none if there's nothing to ask about this beat.
-pub fn pose(play: Play, beat: Int, edit rng: Rng) -> Question? {
+fn pose(play: Play, beat: Int, edit rng: Rng) -> Question? {
   require 0 <= beat < play.beats.size
   claim if result is some(question) { is_fair(play, question) and question.beat == beat }
   claim if is_lit_theft(play.beats[beat]) { result is not none }

@@ -1,8 +1,8 @@
 // Judges a witness's answers, and counts planted memories apart from ordinary lapses and guesses.
 import ./directions { plays_role }
-import ./inquiry { Inquiry, Treatment, is_cut_from }
+import ./inquiry { Inquiry, is_cut_from }
 import ./question { Question }
-import ./retelling { Remark, Twist, is_invented_prop, was_suggested }
+import ./retelling { Remark, Treatment, Twist, is_her_version, is_invented_prop, was_suggested }
 import ./troupe { Detail }
 
 // How the witness says that they know.
@@ -29,8 +29,7 @@ fn landing_of(retelling: [Remark], question: Question, choice: Detail) -> Landin
     == (choice != question.truth and was_suggested(retelling, question, choice))
 
   if choice == question.truth { return :truth }
-  echo = Remark { beat: question.beat, twist: Twist { role: question.role, detail: choice } }
-  if retelling.has(echo) { :her_version } else { :elsewhere }
+  if is_her_version(retelling, question, choice) { :her_version } else { :elsewhere }
 }
 
 table judge(source: Source, landing: Landing) -> Verdict {

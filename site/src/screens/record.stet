@@ -1,7 +1,7 @@
 // Shows whether the witness does worse on the details that the bystander changed.
 import ../rules/casebook { Casebook }
-import ../rules/inquiry { Treatment }
 import ../rules/luck { Miss, her_version_count, is_beyond_luck, tenths_by_luck }
+import ../rules/retelling { Treatment }
 import ../rules/verdict { Source, Verdict }
 import ../saving/history { Filing }
 
