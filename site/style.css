@@ -2,7 +2,8 @@
 
 @palette { color: #f0bb45; gray: warm }
 
-/* This sheet has what the screens share. Each has a sheet of its own, beside its code. */
+/* This sheet has what the screens share, and their layout for large text. The rest of each screen's
+   rules are in a sheet beside its code. */
 :root {
   --font-sans: "Iowan Old Style", "Palatino Linotype", Palatino, Georgia, "Liberation Serif", serif;
   --font-heading: var(--font-sans);
@@ -11,7 +12,12 @@
   --paper: #fff3da;
   --gold: #f0bb45;
   --red: #b52335;
+  --night: #1a1024;
+  --aubergine: #3a2343;
+  --plum: #563a60;
+  --mauve: #7d6485;
   --dusk: #cdb9d2;
+  --sky: #bfdde0;
   --correct: #93dba6;
   --lapse: #a9cdf5;
   --planted: #ff9cc2;
@@ -19,7 +25,7 @@
   color-scheme: dark;
 }
 
-html, body { background: #1a1024 }
+html, body { background: var(--night) }
 :is(p, h1, h2, h3, figure, dl, dd) { margin: 0; letter-spacing: normal }
 
 .house {
@@ -70,7 +76,7 @@ html, body { background: #1a1024 }
 .shout.whisper { fill: var(--paper); font-size: 36px; font-weight: 400 }
 
 /* Stet's own notices are outside the house, and their buttons keep their own colors. */
-:where(.house) button:where(:not(.primary, .ghost, [role=tab])) { background: #563a60 }
+:where(.house) button:where(:not(.primary, .ghost, [role=tab])) { background: var(--plum) }
 :where(.house) button:where(:not(.primary, .ghost, [role=tab]):hover) { background: #6b4a77 }
 button.primary {
   border-color: transparent;
@@ -159,11 +165,33 @@ button.big { height: auto; min-height: 3.2rem; padding-inline: 1.6rem; font-size
   }
 }
 
-/* A phone with large text. The second range is empty at 16 pixels, and allows for wide fonts. */
+/* A phone with large text, on every screen. Here a rem is the browser's size of text, usually 16px.
+
+   The ordinary layout fits 20rem, which is the smallest phones' 320px at that size. With larger text
+   it's given 22rem, to allow for wide fonts. 352px is 22 times 16, so the second range is empty at
+   the usual size, and phones from 320 to 351 wide keep the ordinary layout. A phone 390 wide gets
+   this one from 18px up.
+
+   The screens' sheets come after this one, so a rule names a parent in order to outrank theirs. */
 @media (width < 20rem), (352px <= width < 22rem) {
   .marquee { display: flex; flex-wrap: wrap }
   .tools { margin-inline-start: auto }
   button.big { max-width: 100%; padding-inline: 0.8rem; white-space: normal }
   .portrait { grid-template-columns: 3.6rem 1fr }
   .portrait figcaption, .speech { padding-inline: 0.8rem }
+
+  .conversation .responses { flex-direction: column }
+  .conversation .responses .ghost { min-height: 2.4rem }
+
+  /* A long speech may fill the log, so the fade stops short of its first line. */
+  .conversation .log {
+    min-height: 16rem;
+    padding-top: 1rem;
+    mask-image: linear-gradient(transparent, black 1rem);
+  }
+
+  .statement .sources { grid-template-columns: 1fr }
+  .statement .sources button:last-child { grid-column: auto }
+
+  .report .totals { grid-template-columns: 1fr 1fr }
 }

@@ -3,7 +3,7 @@
   flex-wrap: wrap;
   gap: 1rem 1.6rem;
   padding-top: 1.6rem;
-  border-top: 2px dotted #563a60;
+  border-top: 2px dotted var(--plum);
 }
 h2 { width: 100%; color: var(--gold); font-size: 1.6rem }
 
@@ -24,4 +24,4 @@ h2 { width: 100%; color: var(--gold); font-size: 1.6rem }
 ul { display: grid; gap: 0.7rem; margin: 0.7rem 0 0; padding: 0 }
 li { display: flex; align-items: center; gap: 0.9rem; margin: 0; color: var(--dusk) }
 li strong { display: block; color: var(--paper) }
-li :global(.likeness) { width: 4.2rem; border-radius: 50%; background: #bfdde0 }
+li :global(.likeness) { width: 4.2rem; border-radius: 50%; background: var(--sky) }

@@ -23,20 +23,11 @@
   align-self: end;
   padding: 0.4rem 1rem;
   border-radius: 1rem 1rem 0.2rem;
-  background: #563a60;
+  background: var(--plum);
   font-style: italic;
 }
 
 @media (max-width: 44rem) {
   .responses { width: 100% }
   .responses button.big, .responses .ghost { padding-inline: 0.6rem }
-}
-
-/* A phone with large text, as in style.css. */
-@media (width < 20rem), (352px <= width < 22rem) {
-  .responses { flex-direction: column }
-  .responses .ghost { min-height: 2.4rem }
-
-  /* A long speech may fill the log, so the fade stops short of its first line. */
-  .log { min-height: 16rem; padding-top: 1rem; mask-image: linear-gradient(transparent, black 1rem) }
 }

@@ -27,9 +27,9 @@ h2 small {
   gap: 0;
   margin: 0;
   overflow: hidden;
-  border: 3px solid #7d6485;
+  border: 3px solid var(--mauve);
   border-radius: 12px;
-  background: #bfdde0;
+  background: var(--sky);
   cursor: pointer;
   transition: translate 0.15s;
 }
@@ -52,7 +52,7 @@ h2 small {
 .lineup :global(.likeness) { width: 100%; height: 9.5rem; margin-top: 0.5rem }
 .lineup span {
   padding: 0.45rem 0.2rem;
-  background: #3a2343;
+  background: var(--aubergine);
   color: var(--paper);
   font-size: 1.05rem;
   font-weight: 700;
@@ -72,10 +72,4 @@ h2 small {
 @media (max-width: 44rem) {
   .statement { gap: 0.7rem }
   .lineup { grid-auto-flow: row; grid-template-columns: 1fr 1fr }
-}
-
-/* A phone with large text, as in style.css. */
-@media (width < 20rem), (352px <= width < 22rem) {
-  .sources { grid-template-columns: 1fr }
-  .sources button:last-child { grid-column: auto }
 }

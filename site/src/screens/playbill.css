@@ -35,7 +35,7 @@ fieldset { margin: 0; padding: 0; border: 0 }
   gap: 0.6rem;
   margin: 0;
   padding: 0.5rem 0.9rem;
-  border: 2px dashed #7d6485;
+  border: 2px dashed var(--mauve);
   border-radius: 8px;
   text-align: start;
   cursor: pointer;
@@ -55,7 +55,7 @@ fieldset { margin: 0; padding: 0; border: 0 }
   padding: clamp(1rem, 3vw, 1.8rem);
   border: 3px solid var(--gold);
   border-radius: 14px;
-  background: #1a1024;
+  background: var(--night);
   color: var(--paper);
 }
 .casebook :global(.record) { margin-top: 0.6rem; padding-top: 0; border-top: 0 }

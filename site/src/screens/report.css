@@ -65,8 +65,3 @@ hgroup p { margin-top: 0.3rem; color: var(--paper); font-size: 1.1rem }
 .replay :global([aria-selected=true]) .answer { background: var(--verdict); color: var(--ink) }
 
 .next { display: flex; flex-wrap: wrap; justify-content: center; gap: 0.8rem }
-
-/* A phone with large text, as in style.css. */
-@media (width < 20rem), (352px <= width < 22rem) {
-  .totals { grid-template-columns: 1fr 1fr }
-}
