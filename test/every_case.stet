@@ -11,7 +11,8 @@ fn has_full_lineups(inquiry: Inquiry) -> Bool {
   )
 }
 
-// The line-ups depend only on which props she has invented so far, so she's stopped after each.
+// Whether the line-ups can be filled depends only on which props she has invented so far, so she's
+// stopped after each.
 fn can_be_cut_short(inquiry: Inquiry) -> Bool {
   for i, remark in inquiry.retelling {
     if remark.twist?.role == :prop and not has_full_lineups(inquiry.cut_short(i + 1)) {

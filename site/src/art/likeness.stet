@@ -1,4 +1,4 @@
-// A small picture of any detail, for the playbill and the constable's line-ups.
+// A small picture of any detail, for the constable's line-ups and the encore's list of props.
 import ../rules/troupe { Detail }
 import ./crocodile { HatShape }
 import ./props { CrateShape, PropShape }

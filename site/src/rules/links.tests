@@ -1,5 +1,5 @@
 // People have sent each other links, so a case has to go on playing as it did. These are checksums
-// of what the page first gave. If one fails, mend the generator and leave the checksum.
+// of what the page has given. If one fails, mend the generator and leave the checksum.
 import crc { crc32 }
 import ./bill { Bill }
 import ./case { Case }

@@ -12,7 +12,8 @@ pub data Twist { role: Role, detail: Detail }
 // One sentence of the retelling. It describes a beat faithfully, apart from its twist.
 pub data Remark { beat: Int, twist: Twist? = none }
 
-// What the bystander did with a detail that the constable asks about.
+// What the bystander did with a detail that the constable asks about. One that she never reached
+// counts as left out.
 pub type Treatment = changed | repeated | left_out
 
 // She only speaks of what she could see, what she changes really is false, and a prop that she

@@ -33,7 +33,7 @@ b {
 .clip { overflow: hidden; border: 3px solid var(--ink); border-radius: 10px }
 figcaption { margin-top: 0.4rem; color: inherit; font-size: 1.1rem }
 
-/* A highlight has the color of the verdict that saying those words would earn. */
+/* A highlight has the color of the verdict that swearing to those words would earn. */
 .real, .hearsay { --verdict: var(--correct) }
 .hearsay.invented { --verdict: var(--planted) }
 mark {

@@ -1,4 +1,5 @@
-// Shows whether the witness does worse on the details that the bystander changed.
+// Shows how the witness does over all their cases: by what the bystander did with a detail, by how
+// they said that they knew, and against luck.
 import ../rules/casebook { Casebook }
 import ../rules/luck { Miss, her_version_count, is_beyond_luck, tenths_by_luck }
 import ../rules/retelling { Treatment }

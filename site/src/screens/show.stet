@@ -1,4 +1,4 @@
-// The performance, which the player sees just once before testifying.
+// The performance, which has no way to go back.
 import icons { Icon }
 import ../art/theater { Theater }
 import ../frames { each_frame }
