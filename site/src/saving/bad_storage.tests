@@ -33,7 +33,7 @@ test "the show and the report still come if storage is damaged or full before th
     tab.store(:local, trouble, "sausages")
   }
 
-  tab.click("Raise the curtain")
+  play_to(tab, :show)
   expect not tab.has_text(css("body"), "couldn't be saved")
   give_answers(tab, a_muddle)
   expect tab.texts(css(".totals dd")) == ["1", "3", "2", "0"]

@@ -2,7 +2,7 @@
 import test_tabs { BrowserTab, open_blank_tab }
 import ../rules/case { last_case_number }
 import ../testing/records { StoredEntry, stored_record, stored_viewings }
-import ../testing/steps { hurry_to_report, number_shown, open_case }
+import ../testing/steps { hurry_to_report, number_shown, open_case, play_to }
 
 with test_tabs
 
@@ -30,7 +30,7 @@ test "with 20,000 numbers seen, the page chooses none of them, but a link still 
   var risen = Set<Int>()
   for _ in 0..40 {
     risen.add(number_shown(tab))
-    tab.click("Raise the curtain")
+    play_to(tab, :show)
     tab.click("Start over")
     expect number_shown(tab) > 20_000 and not risen.has(number_shown(tab))
   }
@@ -53,7 +53,7 @@ test "however the page comes to choose, it finds the one number that's left" {
   tab.visit("/?case=500&show=matinee")
   route = each("no link", "bad link", "reload", "start over", "with storage full", "another case")
   tab.set_storage_full(route == "with storage full")
-  if route == "another case" { hurry_to_report(tab) } else { tab.click("Raise the curtain") }
+  if route == "another case" { hurry_to_report(tab) } else { play_to(tab, :show) }
   match route {
     "no link" => tab.visit("/")
     "bad link" => tab.visit("/?case=sausages")
@@ -68,7 +68,7 @@ test "however the page comes to choose, it finds the one number that's left" {
 test "a tab that was frozen while others played doesn't offer what they saw" {
   set_time_limit(120s)
   tab = open_case()
-  tab.click("Raise the curtain")
+  play_to(tab, :show)
   (key, text) = each(
     ("casebook", record_of(numbers(1, last_case_number - 1))),
     ("viewings", stored_viewings(:evening, numbers(1, last_case_number - 1))),
@@ -82,7 +82,7 @@ test "once every number has been seen, the page still offers a case" {
   set_time_limit(120s)
   tab = browser_with_only([])
   tab.visit("/")
-  tab.click("Raise the curtain")
+  play_to(tab, :show)
   tab.click("Start over")
   expect 1 <= number_shown(tab) <= last_case_number and tab.is_visible("Raise the curtain")
 }

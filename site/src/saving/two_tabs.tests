@@ -64,11 +64,11 @@ test "a viewing is remembered if there's room, though an earlier one in that tab
   set_time_limit(120s)
   first = open_case()
   first.set_storage_full(true)
-  first.click("Raise the curtain")
+  play_to(first, :show)
   first.click("Start over")
   first.set_storage_full(false)
   second = open_case(:matinee, 3)
-  second.click("Raise the curtain")
+  play_to(second, :show)
   second.close()
 
   number = number_shown(first)
@@ -172,7 +172,7 @@ test "however two tabs take turns, every viewing is saved that there's room for,
     tab = tabs[Int(turn.side)]
     tab.set_storage_full(turn.is_full)
     viewings.add(turn, number_shown(tab))
-    tab.click("Raise the curtain")
+    play_to(tab, :show)
     expect numbers_in_viewings(tab) == viewings.saved
     if turn.ends_in_reload {
       tab.reload()

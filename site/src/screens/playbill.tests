@@ -43,7 +43,7 @@ test "the playbill's record forgets a second viewing, and keeps the show that wa
 
 test "the playbill's record works by keyboard, and fits a phone" {
   set_time_limit(120s)
-  tab = give_answers(open_case(), the_truth, guessed: [1, 2, 3, 4, 5, 6])
+  tab = give_answers(open_case(), a_muddle, guessed: [1, 2, 3, 4, 5, 6])
   tab.resize(390, 800)
   tab.reload()
   tab.press("tab")
